@@ -1,0 +1,45 @@
+// A word, and the columns that it's made of.
+import ./braille { Column, Letter }
+
+pub data Word { letters: List<Letter> }
+
+// Returns none if the text has anything but the letters A to Z, in either case.
+pub fn Word.read(text: Str) -> Word? {
+  var letters = List<Letter>()
+  for character in text.lower_ascii().chars { letters.push(try Letter.from_name("{character}")) }
+  Word { letters }
+}
+
+pub fn Word.text(self) -> Text { @letters.map(letter => letter.name).join("") }
+
+pub fn Word.capitals(self) -> Text { @text().upper_ascii() }
+
+// The left and then the right column of each letter in turn, blank ones included.
+pub fn Word.columns(self) -> List<Column> {
+  claim result.size == 2 * @letters.size
+  claim every i, letter in @letters {
+    result[2 * i] == letter.left and result[2 * i + 1] == letter.right
+  }
+
+  List.filled_by(2 * @letters.size, i => if i % 2 == 0 {
+    @letters[i / 2].left
+  } else {
+    @letters[i / 2].right
+  })
+}
+
+pub fn Word.count(self, column: Column) -> Int { @columns().count(it => it == column) }
+
+// Whether this word can be spelled from the other's columns, using each at most once.
+pub fn Word.fits_in(self, other: Word) -> Bool {
+  claim result == every column: Column { @count(column) <= other.count(column) }
+
+  Column.all.all(column => @count(column) <= other.count(column))
+}
+
+// Twins are different words that are made of exactly the same columns.
+pub fn Word.is_twin_of(self, other: Word) -> Bool {
+  claim result == (self != other and every column: Column { @count(column) == other.count(column) })
+
+  self != other and @fits_in(other) and other.fits_in(self)
+}
