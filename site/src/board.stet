@@ -1,6 +1,6 @@
 // Where the player has put each column. A piece is one of the starting word's columns, known by its
 // place in that word. A slot is half of a new cell: slots 0 and 1 make cell 0, and so on.
-import ./braille { Cell, Column, Letter }
+import ./braille { Cell, Column, Letter, Side }
 import ./word { Word }
 
 // The slots hold only the pieces' numbers, so no move has a way to flip a column.
@@ -128,4 +128,9 @@ pub fn Board.word(self) -> Word? {
   }
 
   Word { letters }
+}
+
+// Which half of its cell a slot is, or which half of its letter a piece was.
+pub fn side_of(place: Size) -> Side {
+  if place % 2 == 0 { :left } else { :right }
 }

@@ -1,5 +1,13 @@
+import test_tabs { BrowserTab, css }
 import ./word { Word }
 
 pub fn spelled(text: Str) -> Word {
   Word.read(text) else panic("a test's word isn't all letters")
 }
+
+pub fn click_pieces(tab: BrowserTab, pieces: [Int]) {
+  for piece in pieces { tab.click(css("#piece-{piece}")) }
+}
+
+// What's printed under the new cells.
+pub fn made(tab: BrowserTab) -> Text { tab.texts(css(".made b")).join("") }

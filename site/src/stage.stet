@@ -1,0 +1,72 @@
+// The starting word above, and the cells that the player is making below.
+import ./board { Reading, side_of }
+import ./game
+import ./pieces { Pieces, Threads }
+import ./wording
+
+pub view Stage() {
+  <div class="stage" style.--cells={game.puzzle.start.letters.size}>
+    <ol class="captions start" aria-label="Starting word">
+      for i, letter in game.puzzle.start.letters key i { <Caption reading={:letter(letter)}/> }
+    </ol>
+    <div class="rows">
+      <div class="places" role="toolbar" aria-label="Columns">
+        for piece in 0..game.board.pieces.size { <Home piece={piece}/> }
+      </div>
+      <Threads board={game.board}/>
+      <div class="places" role="toolbar" aria-label="New cells">
+        for slot in 0..game.board.slots.size { <Slot slot={slot}/> }
+      </div>
+      <Pieces board={game.board}/>
+    </div>
+    <ol class="captions made" aria-label="Your word">
+      for i, reading in game.board.readings() key i { <Caption reading={reading}/> }
+    </ol>
+  </div>
+}
+
+view Caption(reading: Reading) {
+  <li>
+    match reading {
+      :empty => <span class="sr-only">"empty"</span>
+      :half => <b class="unfinished">"½"</b>
+      :no_letter(cell) => {
+        <b class="stray">"?"</b>
+        <small>{wording.dots(cell.dots())}</small>
+      }
+      :letter(letter) => {
+        <b>{letter.capital()}</b>
+        <small>{wording.dots(letter.cell().dots())}</small>
+      }
+    }
+  </li>
+}
+
+// The place that a piece was cut from.
+view Home(piece: Size) {
+  live description = wording.column(game.board.pieces[piece], side_of(piece))
+
+  <button
+    id="piece-{piece}"
+    class="plain place {side_of(piece).name}"
+    aria-label="Column {piece + 1}: {@description}"
+    aria-pressed={game.board.slot_of(piece) is not none}
+    data-tip={@description}
+    on.click={game.toggle(piece)}
+  ></button>
+}
+
+view Slot(slot: Size) {
+  live side = side_of(slot)
+  live description = game.board.column_in(slot).map(column => wording.column(column, @side))
+
+  <button
+    id="slot-{slot}"
+    class="plain place {@side.name}"
+    class.next={game.board.first_gap() == slot}
+    aria-label="Cell {slot / 2 + 1}, {@side.name}: {@description else "empty"}"
+    aria-disabled={@description is none}
+    data-tip={@description}
+    on.click={if game.board.slots[slot] is some(piece) { game.toggle(piece) }}
+  ></button>
+}

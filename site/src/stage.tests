@@ -1,0 +1,45 @@
+import test_tabs { css, open_tab }
+import ./helpers { click_pieces, made }
+
+with test_tabs
+
+test "columns pair up in the order that they're chosen" {
+  tab = open_tab("/")
+  click_pieces(tab, [5, 3, 2, 1, 4])
+  expect made(tab) == "BE½"
+  expect tab.texts(css(".made small")) == ["dots 1-2", "dots 1-5"]
+  tab.click("Clear")
+  expect made(tab) == ""
+}
+
+test "a pair that isn't a letter shows its dots and a question mark" {
+  tab = open_tab("/")
+  click_pieces(tab, [3, 2])
+  expect made(tab) == "?" and tab.texts(css(".made small")) == ["dot 4"]
+}
+
+test "a column that's chosen again goes back, from either row" {
+  tab = open_tab("/")
+  click_pieces(tab, [2, 2])
+  expect made(tab) == ""
+  click_pieces(tab, [2, 1])
+  tab.click("Cell 1, left: top dot (dot 1)")
+  click_pieces(tab, [4])
+  expect made(tab) == "O"
+}
+
+test "a column keeps its rows when it changes sides, and its dots are renumbered" {
+  tab = open_tab("/")
+  tab.click("Column 4: blank, no dots")
+  tab.click("Column 1: top and middle dots (dots 1-2)")
+  expect tab.is_visible("Cell 1, right: top and middle dots (dots 4-5)")
+  expect tab.texts(css(".placed.right text")) == ["4", "5"]
+  expect [20, 50, 80].map(y => tab.count(css(".placed .raised[cy='{y}']"))) == [1, 1, 0]
+}
+
+test "a piece is drawn over its slot, with a thread from where it was cut" {
+  tab = open_tab("/")
+  click_pieces(tab, [0, 1, 7])
+  expect tab.attribute(css(".threads .tint-3"), "d") == "M 370 0 C 370 60 130 40 130 100"
+  expect tab.attribute(css(".placed.left.tint-3"), "style") == "--cell: 1;"
+}

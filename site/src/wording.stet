@@ -1,0 +1,16 @@
+// How columns and cells are put into words.
+import ./braille { Column, Side }
+
+// Dot numbers the way that braille teachers write them, as in "dots 1-2-5".
+pub fn dots(numbers: [Int]) -> Text {
+  match numbers {
+    [] => "no dots"
+    [only] => "dot {only}"
+    else => "dots " + numbers.map(number => "{number}").join("-")
+  }
+}
+
+// A column by the positions of its dots, and then by their numbers on this side of a cell.
+pub fn column(half: Column, side: Side) -> Text {
+  if half == :blank { "blank, no dots" } else { "{half.label} ({dots(half.dots(side))})" }
+}
