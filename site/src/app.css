@@ -12,15 +12,28 @@ header {
   padding: 0.85rem 0.25rem;
 }
 
-h1 {
-  margin: 0 auto 0 0;
-  font-size: clamp(1.3rem, 3vw, 1.8rem);
+hgroup {
+  flex: 1 1 16rem;
 }
 
-.table {
-  container-type: inline-size;
-  padding: 1.25rem clamp(0.25rem, 2vw, 1.5rem);
-  border-radius: 1.25rem;
-  background: radial-gradient(ellipse at 50% 30%, #2c3362, var(--ink) 75%);
-  color: var(--chalk);
+h1 {
+  margin: 0;
+  font-size: 1.6rem;
+  line-height: 1.1;
+}
+
+hgroup p {
+  margin: 0;
+}
+
+main {
+  display: grid;
+  grid-template-columns: minmax(0, 1fr);
+  gap: 1rem;
+}
+
+@media (min-width: 60rem) {
+  main {
+    grid-template-columns: minmax(0, 1fr) 20rem;
+  }
 }

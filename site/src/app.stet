@@ -1,19 +1,20 @@
 // A puzzle that cuts a braille word into columns, to be paired afresh as other words.
 import widgets/tooltips
-import ./game
-import ./stage { Stage }
+import ./findings { Findings }
+import ./play_area { PlayArea }
 
 view Page() {
   <div class="page">
     <header>
       <img src="/icon.svg" alt="" width="36" height="36"/>
-      <h1>"Half a Braille Letter"</h1>
+      <hgroup>
+        <h1>"Half a Braille Letter"</h1>
+        <p>"Pair the columns afresh to find the words hiding in the same dots."</p>
+      </hgroup>
     </header>
     <main>
-      <section class="table dark" aria-label="Board">
-        <Stage/>
-        <button on.click={game.clear()}>"Clear"</button>
-      </section>
+      <div class="stack"><PlayArea/></div>
+      <Findings/>
     </main>
     <tooltips.Tooltips/>
   </div>

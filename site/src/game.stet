@@ -1,16 +1,35 @@
 // The game that's being played. Views read it, and change it only by the functions here.
+import storage
 import ./board { Board }
+import ./commentary
 import ./dictionary
+import ./progress { Progress }
 import ./puzzle { Puzzle }
 import ./word { Word }
 
 live word_list = dictionary.load()
+live saved = storage.slot("half-a-braille-letter", Progress {})
 
 pub var puzzle = first_puzzle()
 pub var board = Board(@puzzle.start)
+pub var remark = commentary.on_board(@board, @puzzle, false)
+
+pub live record = @saved.value.record_for(@puzzle.start)
 
 fn first_puzzle() -> Puzzle {
   Puzzle(Word { letters: [:h, :a, :n, :d] }, @word_list) catch _ { panic("HAND has a twin") }
+}
+
+// A word counts as soon as it's on the board, so every move ends here.
+fn read_board() {
+  start = @puzzle.start
+  var is_new = false
+  if @board.word() is some(word) and @puzzle.judge(word) is not none {
+    is_new = not @record.has_found(word)
+    @saved.change(progress => progress.edit_record(start).add(word))
+  }
+
+  @remark = commentary.on_board(@board, @puzzle, is_new)
 }
 
 // Moves a piece down to the first gap, or back up if it's already been used.
@@ -20,6 +39,16 @@ pub fn toggle(piece: Size) {
   } else if @board.first_gap() is some(gap) {
     @board.put(piece, gap)
   }
+
+  read_board()
 }
 
-pub fn clear() { @board = Board(@puzzle.start) }
+pub fn erase() {
+  @board.erase_last_cell()
+  read_board()
+}
+
+pub fn clear() {
+  @board = Board(@puzzle.start)
+  read_board()
+}

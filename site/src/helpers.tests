@@ -11,3 +11,7 @@ pub fn click_pieces(tab: BrowserTab, pieces: [Int]) {
 
 // What's printed under the new cells.
 pub fn made(tab: BrowserTab) -> Text { tab.texts(css(".made b")).join("") }
+
+pub fn remark(tab: BrowserTab) -> Text { tab.texts(css(".remark")).join("") }
+
+pub fn found(tab: BrowserTab) -> List<Text> { tab.texts(css(".found")) }

@@ -32,6 +32,14 @@ fn Puzzle.group_of(self, answer: Entry) -> Group {
   if answer.is_rare { :bonus } else { :shorter(answer.word.letters.size) }
 }
 
+// The groups that have any answers, from the hardest down, and then the bonus words.
+pub fn Puzzle.groups(self) -> List<Group> {
+  var groups: List<Group> = [:twins]
+  for letters in reverse 1..@start.letters.size { groups.push(:shorter(letters)) }
+  groups.push(:bonus)
+  groups.filter(group => not @words_in(group).is_empty())
+}
+
 pub fn Puzzle.words_in(self, group: Group) -> List<Word> {
   @answers.filter(answer => @group_of(answer) == group).map(answer => answer.word)
 }

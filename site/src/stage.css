@@ -49,6 +49,10 @@
   line-height: 1.15;
 }
 
+.made {
+  color: var(--word-color, inherit);
+}
+
 .unfinished {
   color: var(--faint-chalk);
 }

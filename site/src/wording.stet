@@ -1,5 +1,6 @@
-// How columns and cells are put into words.
+// How columns, cells and groups of answers are put into words.
 import ./braille { Column, Side }
+import ./puzzle { Group }
 
 // Dot numbers the way that braille teachers write them, as in "dots 1-2-5".
 pub fn dots(numbers: [Int]) -> Text {
@@ -13,4 +14,12 @@ pub fn dots(numbers: [Int]) -> Text {
 // A column by the positions of its dots, and then by their numbers on this side of a cell.
 pub fn column(half: Column, side: Side) -> Text {
   if half == :blank { "blank, no dots" } else { "{half.label} ({dots(half.dots(side))})" }
+}
+
+pub fn heading(group: Group) -> Text {
+  match group {
+    :twins => "Twins"
+    :shorter(letters) => "{letters} letters"
+    :bonus => "Bonus words"
+  }
 }

@@ -1,0 +1,59 @@
+// The sentence under the board. It's also how a screen reader learns what each move did.
+import ./board { Board, Reading }
+import ./dictionary { min_letters }
+import ./puzzle { Puzzle }
+import ./word { Word }
+import ./wording
+
+pub type Mood = calm | sorry | pleased | triumphant
+pub data Remark { text: Text, mood: Mood = :calm }
+
+// `is_new` says that any word on the board hadn't been found before.
+pub fn on_board(board: Board, puzzle: Puzzle, is_new: Bool) -> Remark {
+  if board.word() is some(word) { return on_word(word, puzzle, is_new) }
+  readings = board.readings()
+  for i, reading in readings {
+    if reading is :no_letter(cell) {
+      return Remark {
+        text: "Cell {i + 1} has {wording.dots(cell.dots())}, which isn’t a letter.",
+        mood: :sorry,
+      }
+    }
+  }
+
+  if readings.find(Reading.half) is some(i) {
+    Remark { text: "Cell {i + 1} has half a letter. Choose its other half." }
+  } else if board.is_empty() {
+    Remark { text: "Choose two columns to make a letter, or just type." }
+  } else {
+    Remark { text: "There’s a gap between your letters." }
+  }
+}
+
+fn on_word(word: Word, puzzle: Puzzle, is_new: Bool) -> Remark {
+  name = word.capitals()
+  group = puzzle.judge(word) else return Remark { text: why_not_counted(word, puzzle) }
+  match group {
+    :twins => Remark {
+      text: "{name} uses every column of {puzzle.start.capitals()}. It’s a twin!",
+      mood: :triumphant,
+    }
+    _ if not is_new => Remark { text: "You’ve already found {name}." }
+    :bonus => Remark { text: "{name} is a rare one. That’s a bonus!", mood: :pleased }
+    :shorter(_) => Remark {
+      text: "Found {name}! Build on it, or clear the board for another.",
+      mood: :pleased,
+    }
+  }
+}
+
+fn why_not_counted(word: Word, puzzle: Puzzle) -> Text {
+  spelling = word.letters.map(letter => letter.capital()).join("-")
+  if word == puzzle.start {
+    "That’s the word you started with. Pair its columns another way."
+  } else if word.letters.size < min_letters {
+    "{spelling} so far. A word needs at least {min_letters} letters."
+  } else {
+    "{spelling} isn’t in the word list."
+  }
+}

@@ -1,0 +1,56 @@
+section {
+  container-type: inline-size;
+  padding: 1.25rem clamp(0.25rem, 2vw - 0.25rem, 1.5rem);
+  border-radius: 1.25rem;
+  background: radial-gradient(ellipse at 50% 30%, #2c3362, var(--ink) 75%);
+  color: var(--chalk);
+  transition: box-shadow 0.6s;
+}
+
+.triumphant {
+  --word-color: var(--gold);
+  box-shadow: inset 0 0 0 3px var(--gold), inset 0 0 6rem #ffd66e30;
+}
+
+/* There's room for two lines, so the buttons don't jump as the remark changes. */
+.remark {
+  display: grid;
+  place-content: center;
+  min-height: 2.6em;
+  margin: 0.25rem 0.5rem;
+  font-size: 1.05rem;
+  line-height: 1.3;
+  text-align: center;
+  text-wrap: balance;
+}
+
+.sorry .remark {
+  color: #ffb3ab;
+}
+
+.pleased {
+  --word-color: #8fe8c6;
+}
+
+.pleased .remark,
+.triumphant .remark {
+  color: var(--word-color);
+  font-weight: 600;
+}
+
+.actions {
+  display: flex;
+  flex-wrap: wrap;
+  justify-content: center;
+  gap: 0.5rem;
+}
+
+button {
+  border: 1px solid #fff3;
+  background: #ffffff12;
+  color: var(--chalk);
+}
+
+button:hover {
+  background: #ffffff26;
+}

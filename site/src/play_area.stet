@@ -1,0 +1,15 @@
+// The dark panel where the game is played: the stage, the remark about it, and its buttons.
+import icons { Icon }
+import ./game
+import ./stage { Stage }
+
+pub view PlayArea() {
+  <section id="board" class="dark {game.remark.mood.name}" aria-label="Board">
+    <Stage/>
+    <p class="remark" role="status">{game.remark.text}</p>
+    <div class="actions">
+      <button on.click={game.erase()}><Icon name={icons.delete}/>"Erase"</button>
+      <button on.click={game.clear()}><Icon name={icons.rotate_ccw}/>"Clear"</button>
+    </div>
+  </section>
+}
