@@ -1,10 +1,12 @@
 // A puzzle that cuts a braille word into columns, to be paired afresh as other words.
 import widgets/tooltips
+import ./alphabet { Alphabet }
 import ./findings { Findings }
+import ./keys
 import ./play_area { PlayArea }
 
 view Page() {
-  <div class="page">
+  <div class="page" on.keydown={keys.press(event)}>
     <header>
       <img src="/icon.svg" alt="" width="36" height="36"/>
       <hgroup>
@@ -13,7 +15,7 @@ view Page() {
       </hgroup>
     </header>
     <main>
-      <div class="stack"><PlayArea/></div>
+      <div class="stack"><PlayArea/><Alphabet/></div>
       <Findings/>
     </main>
     <tooltips.Tooltips/>

@@ -1,5 +1,6 @@
 // The sentence under the board. It's also how a screen reader learns what each move did.
-import ./board { Board, Reading }
+import ./board { Board, Obstacle, Reading }
+import ./braille { Letter }
 import ./dictionary { min_letters }
 import ./puzzle { Puzzle }
 import ./word { Word }
@@ -56,4 +57,19 @@ fn why_not_counted(word: Word, puzzle: Puzzle) -> Text {
   } else {
     "{spelling} isn’t in the word list."
   }
+}
+
+pub fn on_obstacle(letter: Letter, obstacle: Obstacle) -> Remark {
+  name = letter.capital()
+  text: Text = match obstacle {
+    :board_is_full => "Every column is in use. Erase a letter or clear the board."
+    :lacks(:blank) => "{name} needs a blank column, and there’s none to spare."
+    :lacks(column) if letter.left == letter.right =>
+      "{name} needs two columns with just the {column.label}, and there aren’t two to spare."
+    :lacks(:full) => "{name} needs a column with all three dots, and there’s none to spare."
+    :lacks(column) =>
+      "{name} needs a column with just the {column.label}, and there’s none to spare."
+  }
+
+  Remark { text, mood: :sorry }
 }

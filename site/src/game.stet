@@ -1,6 +1,7 @@
 // The game that's being played. Views read it, and change it only by the functions here.
 import storage
 import ./board { Board }
+import ./braille { Letter }
 import ./commentary
 import ./dictionary
 import ./progress { Progress }
@@ -38,6 +39,15 @@ pub fn toggle(piece: Size) {
     @board.take_out(slot)
   } else if @board.first_gap() is some(gap) {
     @board.put(piece, gap)
+  }
+
+  read_board()
+}
+
+pub fn write(letter: Letter) {
+  @board.write(letter) catch obstacle {
+    @remark = commentary.on_obstacle(letter, obstacle)
+    return
   }
 
   read_board()

@@ -15,3 +15,7 @@ pub fn made(tab: BrowserTab) -> Text { tab.texts(css(".made b")).join("") }
 pub fn remark(tab: BrowserTab) -> Text { tab.texts(css(".remark")).join("") }
 
 pub fn found(tab: BrowserTab) -> List<Text> { tab.texts(css(".found")) }
+
+pub fn type_letters(tab: BrowserTab, letters: Str) {
+  for letter in letters.chars { tab.press("{letter}") }
+}

@@ -4,6 +4,7 @@ section {
   border-radius: 1.25rem;
   background: radial-gradient(ellipse at 50% 30%, #2c3362, var(--ink) 75%);
   color: var(--chalk);
+  outline: none;
   transition: box-shadow 0.6s;
 }
 

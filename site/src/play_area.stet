@@ -4,7 +4,13 @@ import ./game
 import ./stage { Stage }
 
 pub view PlayArea() {
-  <section id="board" class="dark {game.remark.mood.name}" aria-label="Board">
+  <section
+    id="board"
+    class="dark {game.remark.mood.name}"
+    aria-label="Board"
+    tabindex="-1"
+    on.keydown.enter={if event.target_is_self { game.clear() }}
+  >
     <Stage/>
     <p class="remark" role="status">{game.remark.text}</p>
     <div class="actions">

@@ -2,6 +2,7 @@
 import ./board { Reading, side_of }
 import ./game
 import ./pieces { Pieces, Threads }
+import ./toolbar { Toolbar }
 import ./wording
 
 pub view Stage() {
@@ -10,13 +11,13 @@ pub view Stage() {
       for i, letter in game.puzzle.start.letters key i { <Caption reading={:letter(letter)}/> }
     </ol>
     <div class="rows">
-      <div class="places" role="toolbar" aria-label="Columns">
-        for piece in 0..game.board.pieces.size { <Home piece={piece}/> }
-      </div>
+      <Toolbar class="places" name="piece" count={game.board.pieces.size} aria-label="Columns">
+        view item(piece, tabindex) { <Home piece={piece} tabindex={tabindex}/> }
+      </Toolbar>
       <Threads board={game.board}/>
-      <div class="places" role="toolbar" aria-label="New cells">
-        for slot in 0..game.board.slots.size { <Slot slot={slot}/> }
-      </div>
+      <Toolbar class="places" name="slot" count={game.board.slots.size} aria-label="New cells">
+        view item(slot, tabindex) { <Slot slot={slot} tabindex={tabindex}/> }
+      </Toolbar>
       <Pieces board={game.board}/>
     </div>
     <ol class="captions made" aria-label="Your word">
@@ -43,7 +44,7 @@ view Caption(reading: Reading) {
 }
 
 // The place that a piece was cut from.
-view Home(piece: Size) {
+view Home(piece: Size, tabindex: Int) {
   live description = wording.column(game.board.pieces[piece], side_of(piece))
 
   <button
@@ -52,11 +53,13 @@ view Home(piece: Size) {
     aria-label="Column {piece + 1}: {@description}"
     aria-pressed={game.board.slot_of(piece) is not none}
     data-tip={@description}
+    tabindex={tabindex}
+    on.keydown.down.prevent={Window.focus("slot-{piece}")}
     on.click={game.toggle(piece)}
   ></button>
 }
 
-view Slot(slot: Size) {
+view Slot(slot: Size, tabindex: Int) {
   live side = side_of(slot)
   live description = game.board.column_in(slot).map(column => wording.column(column, @side))
 
@@ -67,6 +70,8 @@ view Slot(slot: Size) {
     aria-label="Cell {slot / 2 + 1}, {@side.name}: {@description else "empty"}"
     aria-disabled={@description is none}
     data-tip={@description}
+    tabindex={tabindex}
+    on.keydown.up.prevent={Window.focus("piece-{slot}")}
     on.click={if game.board.slots[slot] is some(piece) { game.toggle(piece) }}
   ></button>
 }
