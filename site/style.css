@@ -10,11 +10,22 @@
   --chalk: #f6f1e6;
   --faint-chalk: #b4b9d6;
   --gold: #ffd66e;
+  --pale-gold: light-dark(#fff3cf, #322d22);
+  --deep-gold: light-dark(#a87300, #ffd66e);
+  --dim-text: light-dark(#736e65, #858aa3);
+  --key-edge: light-dark(#8d93bd, #6a719f);
+  --key-face: light-dark(#fff, #2c3362);
+  --key-hover: light-dark(#eef0ff, #3a4280);
+  --key-text: light-dark(var(--ink), var(--chalk));
 }
 
 html,
 body {
   background: var(--paper);
+}
+
+h2 {
+  font-family: var(--font-heading);
 }
 
 /* Each letter of the starting word has a color, which its two columns keep wherever they go. */

@@ -19,7 +19,7 @@ h2 {
   height: 2.75rem;
   border: 1px dashed var(--border);
   border-radius: 0.55rem;
-  color: light-dark(#736e65, #858aa3);
+  color: var(--dim-text);
   font-size: 1.05rem;
   transition: background 0.2s, color 0.2s;
 }
@@ -29,10 +29,10 @@ h2 {
 }
 
 .key.possible {
-  border: 1px solid light-dark(#8d93bd, #6a719f);
-  background: light-dark(#fff, #2c3362);
-  box-shadow: 0 2px light-dark(#8d93bd, #6a719f);
-  color: light-dark(var(--ink), var(--chalk));
+  border: 1px solid var(--key-edge);
+  background: var(--key-face);
+  box-shadow: 0 2px var(--key-edge);
+  color: var(--key-text);
 }
 
 .key.possible b {
@@ -40,7 +40,7 @@ h2 {
 }
 
 .key.possible:hover {
-  background: light-dark(#eef0ff, #3a4280);
+  background: var(--key-hover);
 }
 
 @media (max-width: 44rem) {

@@ -16,11 +16,11 @@ h2 {
 }
 
 .twins {
-  --fill: light-dark(#b57d00, var(--gold));
+  --fill: var(--deep-gold);
   margin: 0.85rem -0.6rem 0;
   padding: 0.5rem 0.6rem 0.75rem;
   border-radius: 0.75rem;
-  background: light-dark(#fff3cf, #322d22);
+  background: var(--pale-gold);
 }
 
 header {
