@@ -2,7 +2,8 @@
 import ./board { Board, Obstacle, Reading }
 import ./braille { Letter }
 import ./dictionary { min_letters }
-import ./puzzle { Puzzle }
+import ./progress { Hint }
+import ./puzzle { Group, Puzzle }
 import ./word { Word }
 import ./wording
 
@@ -72,4 +73,9 @@ pub fn on_obstacle(letter: Letter, obstacle: Obstacle) -> Remark {
   }
 
   Remark { text, mood: :sorry }
+}
+
+pub fn on_hint(hint: Hint, group: Group) -> Remark {
+  verb = if hint.shown == hint.word.letters.size { "is" } else { "begins with" }
+  Remark { text: "Hint: {wording.one_of(group)} {verb} {wording.hinted_cells(hint)}." }
 }

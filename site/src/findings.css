@@ -89,6 +89,29 @@ li {
   color: var(--ink);
 }
 
+.complete {
+  display: flex;
+  align-items: center;
+  gap: 0.3rem;
+  padding-inline: 0.75rem;
+  font-weight: 600;
+}
+
+.hint {
+  position: relative;
+  display: flex;
+  align-items: center;
+  gap: 0.55rem;
+  border: 1px dashed var(--fill);
+  font-size: 1rem;
+}
+
+.unknown {
+  width: 1em;
+  height: 1.3em;
+  border-bottom: 2px solid var(--dim-text);
+}
+
 @keyframes pop {
   0% { scale: 0.5; opacity: 0 }
   60% { scale: 1.15 }

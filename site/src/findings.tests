@@ -1,5 +1,5 @@
 import test_tabs { css, open_tab }
-import ./helpers { click_pieces, found, remark }
+import ./helpers { click_pieces, found, remark, type_letters }
 
 with test_tabs
 
@@ -73,4 +73,33 @@ test "the game goes on if nothing can be saved" {
   tab.set_storage_full(true)
   click_pieces(tab, bed)
   expect found(tab) == ["BED"]
+}
+
+test "each hint shows one more letter in braille, and is remembered" {
+  tab = open_tab("/")
+  expect tab.count(css(".hint")) == 0
+  tab.click("Hint for a twin")
+  tab.click("Hint for a twin")
+  expect remark(tab) == "Hint: a twin begins with dots 1-2, then dots 1-5."
+  tab.reload()
+  expect tab.count(css(".hint .glyph")) == 2 and tab.count(css(".hint .unknown")) == 2
+  for _ in 0..3 { tab.click("Hint for a twin") }
+  expect remark(tab)
+    == "Hint: a twin is dots 1-2, then dots 1-5, then dots 1-3-4-5, then dots 1-4-5."
+  expect found(tab).is_empty()
+}
+
+test "hints move on as words are found, until there are none left" {
+  tab = open_tab("/")
+  tab.click("Hint for a twin")
+  for twin in ["bend", "bind", "goad"] {
+    type_letters(tab, twin)
+    tab.press("enter")
+  }
+
+  expect tab.count(css(".hint")) == 0
+  tab.click("Hint for a twin")
+  expect remark(tab) == "Hint: a twin begins with dots 1-2-4-5."
+  type_letters(tab, "gain")
+  expect tab.is_visible("4 of 4") and not tab.is_visible("Hint for a twin")
 }

@@ -5,7 +5,7 @@ import ./braille { Letter }
 import ./commentary
 import ./dictionary
 import ./progress { Progress }
-import ./puzzle { Puzzle }
+import ./puzzle { Group, Puzzle }
 import ./word { Word }
 
 live word_list = dictionary.load()
@@ -61,4 +61,10 @@ pub fn erase() {
 pub fn clear() {
   @board = Board(@puzzle.start)
   read_board()
+}
+
+pub fn ask_for_hint(group: Group) {
+  (start, words) = (@puzzle.start, @puzzle.words_in(group))
+  @saved.change(progress => progress.edit_record(start).extend_hint(words))
+  if @record.hint_among(words) is some(hint) { @remark = commentary.on_hint(hint, group) }
 }

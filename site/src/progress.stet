@@ -3,7 +3,7 @@ import json { Json }
 import ./word { Word }
 
 // Words are saved as text, so that they keep their meaning if the word list changes.
-pub data Record { found: List<Text> = [] }
+pub data Record { found: List<Text> = [], letters_hinted: Map<Text, Size> = Map() }
 Record is Json
 
 // The records are keyed by their starting words.
@@ -22,4 +22,21 @@ pub fn Record.has_found(self, word: Word) -> Bool { @found.has(word.text()) }
 
 pub fn Record.add(edit self, word: Word) {
   if not @has_found(word) { @found.push(word.text()) }
+}
+
+// The beginning of a word that's still hiding.
+pub data Hint { word: Word, shown: Size } where shown <= word.letters.size
+
+// Hints stay with the first of these words that hasn't been found. At first they show no letters.
+pub fn Record.hint_among(self, words: [Word]) -> Hint? {
+  claim (result is none) == every word in words { @has_found(word) }
+  claim if result is some(hint) { words.has(hint.word) and not @has_found(hint.word) }
+
+  hidden = try words.first_where(word => not @has_found(word))
+  Hint { word: hidden, shown: min(@letters_hinted.get(hidden.text()) else 0, hidden.letters.size) }
+}
+
+pub fn Record.extend_hint(edit self, words: [Word]) {
+  hint = @hint_among(words) else return
+  @letters_hinted[hint.word.text()] = min(hint.shown + 1, hint.word.letters.size)
 }

@@ -1,5 +1,6 @@
 // How columns, cells and groups of answers are put into words.
 import ./braille { Column, Side }
+import ./progress { Hint }
 import ./puzzle { Group }
 
 // Dot numbers the way that braille teachers write them, as in "dots 1-2-5".
@@ -21,5 +22,18 @@ pub fn heading(group: Group) -> Text {
     :twins => "Twins"
     :shorter(letters) => "{letters} letters"
     :bonus => "Bonus words"
+  }
+}
+
+// A hint is given in braille, so reading it is practice too.
+pub fn hinted_cells(hint: Hint) -> Text {
+  hint.word.letters[..hint.shown].map(letter => dots(letter.cell().dots())).join(", then ")
+}
+
+pub fn one_of(group: Group) -> Text {
+  match group {
+    :twins => "a twin"
+    :shorter(letters) => "a {letters}-letter word"
+    :bonus => "a bonus word"
   }
 }
