@@ -1,11 +1,16 @@
 // A puzzle that cuts a braille word into columns, to be paired afresh as other words.
+import icons { Icon }
+import widgets/toasts
 import widgets/tooltips
 import ./alphabet { Alphabet }
+import ./chooser { Chooser }
 import ./findings { Findings }
 import ./keys
 import ./play_area { PlayArea }
 
 view Page() {
+  var is_choosing = false
+
   <div class="page" on.keydown={keys.press(event)}>
     <header>
       <img src="/icon.svg" alt="" width="36" height="36"/>
@@ -13,11 +18,14 @@ view Page() {
         <h1>"Half a Braille Letter"</h1>
         <p>"Pair the columns afresh to find the words hiding in the same dots."</p>
       </hgroup>
+      <button on.click={@is_choosing = true}><Icon name={icons.scissors}/>"Choose a word"</button>
     </header>
     <main>
       <div class="stack"><PlayArea/><Alphabet/></div>
       <Findings/>
     </main>
+    if @is_choosing { <Chooser on.close={@is_choosing = false}/> }
+    <toasts.ToastList/>
     <tooltips.Tooltips/>
   </div>
 }

@@ -1,9 +1,9 @@
 // The sentence under the board. It's also how a screen reader learns what each move did.
 import ./board { Board, Obstacle, Reading }
 import ./braille { Letter }
-import ./dictionary { min_letters }
+import ./dictionary { max_letters, min_letters }
 import ./progress { Hint }
-import ./puzzle { Group, Puzzle }
+import ./puzzle { Group, Puzzle, Refusal }
 import ./word { Word }
 import ./wording
 
@@ -26,7 +26,9 @@ pub fn on_board(board: Board, puzzle: Puzzle, is_new: Bool) -> Remark {
   if readings.find(Reading.half) is some(i) {
     Remark { text: "Cell {i + 1} has half a letter. Choose its other half." }
   } else if board.is_empty() {
-    Remark { text: "Choose two columns to make a letter, or just type." }
+    Remark {
+      text: "{puzzle.start.capitals()} is cut into {board.pieces.size} columns. Choose two to make a letter, or just type.",
+    }
   } else {
     Remark { text: "There’s a gap between your letters." }
   }
@@ -78,4 +80,12 @@ pub fn on_obstacle(letter: Letter, obstacle: Obstacle) -> Remark {
 pub fn on_hint(hint: Hint, group: Group) -> Remark {
   verb = if hint.shown == hint.word.letters.size { "is" } else { "begins with" }
   Remark { text: "Hint: {wording.one_of(group)} {verb} {wording.hinted_cells(hint)}." }
+}
+
+pub fn on_refusal(refusal: Refusal) -> Text {
+  match refusal {
+    :not_listed =>
+      "That isn’t in the word list, which has words of {min_letters} to {max_letters} letters."
+    :has_no_twin => "That word has no twin. No other listed word uses exactly its columns."
+  }
 }

@@ -1,12 +1,16 @@
 // The game that's being played. Views read it, and change it only by the functions here.
+import router
 import storage
+import widgets/toasts
 import ./board { Board }
 import ./braille { Letter }
 import ./commentary
 import ./dictionary
 import ./progress { Progress }
-import ./puzzle { Group, Puzzle }
+import ./puzzle { Group, Puzzle, Refusal }
 import ./word { Word }
+
+const first_word = "hand"
 
 live word_list = dictionary.load()
 live saved = storage.slot("half-a-braille-letter", Progress {})
@@ -17,8 +21,46 @@ pub var remark = commentary.on_board(@board, @puzzle, false)
 
 pub live record = @saved.value.record_for(@puzzle.start)
 
+fn puzzle_for(text: Str) -> Puzzle {
+  Puzzle(Word.read(text.trim()) else fail Refusal.not_listed, @word_list)
+}
+
 fn first_puzzle() -> Puzzle {
-  Puzzle(Word { letters: [:h, :a, :n, :d] }, @word_list) catch _ { panic("HAND has a twin") }
+  for text in [router.query("word") else "", @saved.value.last_played, first_word] {
+    return puzzle_for(text) catch _ { continue }
+  }
+
+  panic("the first word has no twin")
+}
+
+fn begin(text: Str) {
+  @puzzle = puzzle_for(text)
+  clear()
+}
+
+// Fails, and leaves the game as it was, if the word can't start a puzzle.
+pub fn choose(text: Str) {
+  begin(text)
+  router.push("?word={@puzzle.start.text()}")
+}
+
+// The address always names the puzzle, so it can be shared, and Back returns to the one before.
+task follow_address {
+  restart on router.url
+
+  if router.query("word") is some(text) and text != @puzzle.start.text() {
+    begin(text) catch refusal {
+      toasts.show(
+        "This link’s word can’t be played. {commentary.on_refusal(refusal)}",
+        kind: :warning,
+        duration: 10s,
+      )
+    }
+  }
+
+  playing = @puzzle.start.text()
+  router.replace("?word={playing}")
+  @saved.change(progress => progress.last_played = playing)
 }
 
 // A word counts as soon as it's on the board, so every move ends here.

@@ -19,3 +19,5 @@ pub fn found(tab: BrowserTab) -> List<Text> { tab.texts(css(".found")) }
 pub fn type_letters(tab: BrowserTab, letters: Str) {
   for letter in letters.chars { tab.press("{letter}") }
 }
+
+pub fn starting_word(tab: BrowserTab) -> Text { tab.texts(css(".start b")).join("") }

@@ -11,7 +11,7 @@ pub view PlayArea() {
     tabindex="-1"
     on.keydown.enter={if event.target_is_self { game.clear() }}
   >
-    <Stage/>
+    <Stage key={game.puzzle.start.text()}/>
     <p class="remark" role="status">{game.remark.text}</p>
     <div class="actions">
       <button on.click={game.erase()}><Icon name={icons.delete}/>"Erase"</button>

@@ -7,7 +7,7 @@ pub data Record { found: List<Text> = [], letters_hinted: Map<Text, Size> = Map(
 Record is Json
 
 // The records are keyed by their starting words.
-pub data Progress { records: Map<Text, Record> = Map() }
+pub data Progress { records: Map<Text, Record> = Map(), last_played: Text = "" }
 Progress is Json
 
 pub fn Progress.record_for(self, start: Word) -> Record {
