@@ -1,7 +1,11 @@
 // The dialog for choosing a starting word.
+import icons { Icon }
 import ./commentary
 import ./game
+import ./glyphs { Glyph }
 import ./modal { Modal }
+import ./shelf { Level }
+import ./word { Word }
 
 pub view Chooser(on.close) {
   var own_word = ""
@@ -28,7 +32,46 @@ pub view Chooser(on.close) {
         />
       </label>
       <button class="primary" disabled={@own_word.is_blank()}>"Cut it"</button>
+      <button
+        type="button"
+        on.click={
+          game.choose_at_random()
+          on.close()
+        }
+      >
+        <Icon name={icons.dices}/>"Surprise me"
+      </button>
     </form>
     if @problem is some(message) { <p class="danger" role="alert">{message}</p> }
+    for level in Level.all {
+      <div>
+        <h3>{level.title}</h3>
+        <div class="shelf">
+          for start in level.starts() key start.text() {
+            <Card start={start} on.choose={choose(start.text())}/>
+          }
+        </div>
+      </div>
+    }
   </Modal>
+}
+
+view Card(start: Word, on.choose) {
+  live found = game.history.record_for(start).found.size
+  live is_solved = game.history.has_solved(start)
+
+  <button
+    class="plain choice"
+    class.solved={@is_solved}
+    aria-current={start == game.puzzle.start}
+    on.click={on.choose()}
+  >
+    <b>{start.capitals()}</b>
+    <small>
+      if @is_solved { " ★ Solved" } else if @found > 0 { " {@found} found" }
+    </small>
+    <span>
+      for i, letter in start.letters key i { <Glyph letter={letter}/> }
+    </span>
+  </button>
 }

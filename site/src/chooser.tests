@@ -48,3 +48,26 @@ test "a link can't start a word that has no twin" {
   expect starting_word(tab) == "HAND" and tab.address() == "/?word=hand"
   expect tab.has_text(css(".toast"), "That word has no twin.")
 }
+
+test "a twin solves the puzzle and offers the next, and the shelf shows how far each has got" {
+  tab = open_tab("/")
+  type_letters(tab, "bin")
+  expect not tab.is_visible("Next puzzle")
+  type_letters(tab, "d")
+  tab.click("Next puzzle")
+  expect starting_word(tab) == "IDEA" and not tab.is_visible("Next puzzle")
+  type_letters(tab, "bee")
+  tab.click("Choose a word")
+  expect tab.texts(css(".choice.solved")) == ["HAND ★ Solved"]
+  expect tab.texts(css(".choice[aria-current=true]")) == ["IDEA 1 found"]
+  tab.click("COWBOY")
+  expect starting_word(tab) == "COWBOY"
+}
+
+test "a surprise is a different word" {
+  tab = open_tab("/")
+  tab.click("Choose a word")
+  tab.click("Surprise me")
+  expect starting_word(tab) != "HAND"
+  expect tab.address() == "/?word={starting_word(tab).lower_ascii()}"
+}

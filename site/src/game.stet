@@ -8,6 +8,7 @@ import ./commentary
 import ./dictionary
 import ./progress { Progress }
 import ./puzzle { Group, Puzzle, Refusal }
+import ./shelf
 import ./word { Word }
 
 const first_word = "hand"
@@ -20,6 +21,8 @@ pub var board = Board(@puzzle.start)
 pub var remark = commentary.on_board(@board, @puzzle, false)
 
 pub live record = @saved.value.record_for(@puzzle.start)
+pub live is_solved = @saved.value.has_solved(@puzzle.start)
+pub live history = @saved.value
 
 fn puzzle_for(text: Str) -> Puzzle {
   Puzzle(Word.read(text.trim()) else fail Refusal.not_listed, @word_list)
@@ -42,6 +45,21 @@ fn begin(text: Str) {
 pub fn choose(text: Str) {
   begin(text)
   router.push("?word={@puzzle.start.text()}")
+}
+
+// Most words have a twin, so this takes only a try or two.
+pub fn choose_at_random() {
+  loop {
+    entry = @word_list[Random.below(@word_list.size)]
+    if entry.is_rare or entry.word == @puzzle.start { continue }
+    choose(entry.word.text()) catch _ { continue }
+    return
+  }
+}
+
+pub fn choose_next() {
+  next = shelf.next_unsolved(@puzzle.start, @saved.value) else return choose_at_random()
+  choose(next.text()) catch _ { panic("a word on the shelf has no twin") }
 }
 
 // The address always names the puzzle, so it can be shared, and Back returns to the one before.

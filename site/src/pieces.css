@@ -1,4 +1,5 @@
 .piece {
+  --cutting: cut 0.5s calc(0.4s + var(--cell) * 0.12s) backwards;
   position: absolute;
   top: 0;
   left: 0;
@@ -9,7 +10,7 @@
   box-shadow: inset 0 -3px #0002, 0 3px 8px #0006;
   pointer-events: none;
   transition: translate 0.3s cubic-bezier(0.3, 0.9, 0.4, 1), border-radius 0.3s;
-  animation: cut 0.5s calc(0.4s + var(--cell) * 0.12s) backwards;
+  animation: var(--cutting);
 }
 
 .piece.left {
@@ -26,6 +27,11 @@
 
 .piece.placed {
   --drop: calc(var(--piece-height) + var(--thread-height));
+}
+
+/* A twin sends a wave along the word. */
+:global(.triumphant) .piece.placed {
+  animation: var(--cutting), cheer 0.55s calc(0.3s + var(--cell) * 0.1s) 2;
 }
 
 .raised {
@@ -81,4 +87,8 @@ text {
 
 @keyframes appear {
   from { opacity: 0 }
+}
+
+@keyframes cheer {
+  40% { transform: translateY(-12%); box-shadow: 0 0 1.75rem var(--tint) }
 }

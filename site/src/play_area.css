@@ -55,3 +55,9 @@ button {
 button:hover {
   background: #ffffff26;
 }
+
+button.next {
+  background: var(--gold);
+  color: var(--ink);
+  font-weight: 600;
+}

@@ -18,6 +18,10 @@ pub fn Progress.edit_record(edit self, start: Word) -> edit Record {
   @records.get_or_insert(start.text(), Record {})
 }
 
+pub fn Progress.has_solved(self, start: Word) -> Bool {
+  @record_for(start).found.any(text => Word.read(text) is some(found) and found.is_twin_of(start))
+}
+
 pub fn Record.has_found(self, word: Word) -> Bool { @found.has(word.text()) }
 
 pub fn Record.add(edit self, word: Word) {
