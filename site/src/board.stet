@@ -116,6 +116,15 @@ pub fn Board.readings(self) -> List<Reading> {
   List.filled_by(@slots.size / 2, cell => @read(cell))
 }
 
+// The letter that a spare piece would finish, if it were put in the first gap.
+pub fn Board.preview(self, piece: Size) -> Letter? {
+  if @slot_of(piece) is not none { return none }
+  gap = try @first_gap()
+  var trial = copy self
+  trial.put(piece, gap)
+  if trial.read(gap / 2) is :letter(letter) { letter } else { none }
+}
+
 // The board spells a word if it holds one unbroken run of letters, and nothing else.
 pub fn Board.word(self) -> Word? {
   readings = @readings()

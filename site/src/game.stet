@@ -104,6 +104,11 @@ pub fn toggle(piece: Size) {
   read_board()
 }
 
+pub fn swap_halves(cell: Size) {
+  @board.swap_halves(cell)
+  read_board()
+}
+
 pub fn write(letter: Letter) {
   @board.write(letter) catch obstacle {
     @remark = commentary.on_obstacle(letter, obstacle)

@@ -34,6 +34,7 @@
 }
 
 .captions li {
+  position: relative;
   margin: 0;
 }
 
@@ -108,4 +109,41 @@
   background: none;
   outline: 3px solid #fff;
   outline-offset: 2px;
+}
+
+.preview {
+  position: absolute;
+  top: calc(100% + 0.4rem);
+  width: 1.5rem;
+  border-radius: 50%;
+  background: var(--chalk);
+  color: var(--ink);
+  font: 700 0.9rem/1.5rem var(--font-heading);
+  text-align: center;
+  translate: -50%;
+}
+
+.left .preview {
+  left: 60%;
+}
+
+.right .preview {
+  left: 40%;
+}
+
+.swap {
+  position: absolute;
+  top: 0.1rem;
+  left: calc(50% + min(1rem, var(--pitch) * 0.15));
+  display: grid;
+  place-content: center;
+  width: 1.6rem;
+  height: 2rem;
+  min-height: 0;
+  border-radius: 0.4rem;
+  color: var(--faint-chalk);
+}
+
+.swap:hover {
+  background: #fff2;
 }

@@ -1,4 +1,5 @@
 // The starting word above, and the cells that the player is making below.
+import icons { Icon }
 import ./board { Reading, side_of }
 import ./game
 import ./pieces { Pieces, Threads }
@@ -8,7 +9,9 @@ import ./wording
 pub view Stage() {
   <div class="stage" style.--cells={game.puzzle.start.letters.size}>
     <ol class="captions start" aria-label="Starting word">
-      for i, letter in game.puzzle.start.letters key i { <Caption reading={:letter(letter)}/> }
+      for i, letter in game.puzzle.start.letters key i {
+        <li><Caption reading={:letter(letter)}/></li>
+      }
     </ol>
     <div class="rows">
       <Toolbar class="places" name="piece" count={game.board.pieces.size} aria-label="Columns">
@@ -21,42 +24,59 @@ pub view Stage() {
       <Pieces board={game.board}/>
     </div>
     <ol class="captions made" aria-label="Your word">
-      for i, reading in game.board.readings() key i { <Caption reading={reading}/> }
+      for i, reading in game.board.readings() key i {
+        <li>
+          <Caption reading={reading}/>
+          if reading != :empty { <SwapButton cell={i}/> }
+        </li>
+      }
     </ol>
   </div>
 }
 
 view Caption(reading: Reading) {
-  <li>
-    match reading {
-      :empty => <span class="sr-only">"empty"</span>
-      :half => <b class="unfinished">"½"</b>
-      :no_letter(cell) => {
-        <b class="stray">"?"</b>
-        <small>{wording.dots(cell.dots())}</small>
-      }
-      :letter(letter) => {
-        <b>{letter.capital()}</b>
-        <small>{wording.dots(letter.cell().dots())}</small>
-      }
+  match reading {
+    :empty => <span class="sr-only">"empty"</span>
+    :half => <b class="unfinished">"½"</b>
+    :no_letter(cell) => {
+      <b class="stray">"?"</b>
+      <small>{wording.dots(cell.dots())}</small>
     }
-  </li>
+    :letter(letter) => {
+      <b>{letter.capital()}</b>
+      <small>{wording.dots(letter.cell().dots())}</small>
+    }
+  }
+}
+
+view SwapButton(cell: Size) {
+  <button
+    class="plain swap"
+    aria-label="Swap the halves of cell {cell + 1}"
+    data-tip="Swap halves"
+    on.click={game.swap_halves(cell)}
+  >
+    <Icon name={icons.arrow_left_right}/>
+  </button>
 }
 
 // The place that a piece was cut from.
 view Home(piece: Size, tabindex: Int) {
   live description = wording.column(game.board.pieces[piece], side_of(piece))
+  live preview = game.board.preview(piece)?.capital()
 
   <button
     id="piece-{piece}"
     class="plain place {side_of(piece).name}"
-    aria-label="Column {piece + 1}: {@description}"
+    aria-label="Column {piece + 1}: {@description}{@preview.map(letter => ", makes {letter}") else ""}"
     aria-pressed={game.board.slot_of(piece) is not none}
     data-tip={@description}
     tabindex={tabindex}
     on.keydown.down.prevent={Window.focus("slot-{piece}")}
     on.click={game.toggle(piece)}
-  ></button>
+  >
+    if @preview is some(letter) { <span class="preview">{letter}</span> }
+  </button>
 }
 
 view Slot(slot: Size, tabindex: Int) {

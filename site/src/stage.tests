@@ -1,5 +1,5 @@
 import test_tabs { css, open_tab }
-import ./helpers { click_pieces, made }
+import ./helpers { click_pieces, found, made, type_letters }
 
 with test_tabs
 
@@ -42,4 +42,22 @@ test "a piece is drawn over its slot, with a thread from where it was cut" {
   click_pieces(tab, [0, 1, 7])
   expect tab.attribute(css(".threads .tint-3"), "d") == "M 370 0 C 370 60 130 40 130 100"
   expect tab.attribute(css(".placed.left.tint-3"), "style") == "--cell: 1;"
+}
+
+test "half a letter shows what each spare column would make of it" {
+  tab = open_tab("/")
+  expect tab.count(css(".preview")) == 0
+  click_pieces(tab, [1])
+  expect [0, 1, 2, 3, 4, 5, 6, 7].map(piece => tab.texts(css("#piece-{piece} .preview")).join(""))
+    == ["J", "", "I", "", "", "J", "I", "J"]
+  tab.click("Column 7: top dot (dot 1), makes I")
+  expect made(tab) == "I" and tab.count(css(".preview")) == 0
+}
+
+test "swapping the halves of a cell can find another word" {
+  tab = open_tab("/")
+  type_letters(tab, "den")
+  tab.click("Swap the halves of cell 2")
+  tab.click("Swap the halves of cell 1")
+  expect made(tab) == "FIN" and found(tab) == ["DEN", "DIN", "FIN"]
 }
