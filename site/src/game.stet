@@ -95,10 +95,15 @@ fn read_board() {
 
 // Moves a piece down to the first gap, or back up if it's already been used.
 pub fn toggle(piece: Size) {
-  if @board.slot_of(piece) is some(slot) {
+  move(piece, if @board.slot_of(piece) is none { @board.first_gap() } else { none })
+}
+
+// With no slot, the piece goes back to where it was cut from.
+pub fn move(piece: Size, to: Size?) {
+  if to is some(slot) {
+    @board.put(piece, slot)
+  } else if @board.slot_of(piece) is some(slot) {
     @board.take_out(slot)
-  } else if @board.first_gap() is some(gap) {
-    @board.put(piece, gap)
   }
 
   read_board()

@@ -29,6 +29,13 @@
   --drop: calc(var(--piece-height) + var(--thread-height));
 }
 
+.piece.held {
+  z-index: 2;
+  translate: calc(var(--x) - 50%) calc(var(--y) - 50%);
+  box-shadow: 0 12px 24px #0009;
+  transition: none;
+}
+
 /* A twin sends a wave along the word. */
 :global(.triumphant) .piece.placed {
   animation: var(--cutting), cheer 0.55s calc(0.3s + var(--cell) * 0.1s) 2;

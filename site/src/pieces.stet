@@ -3,7 +3,10 @@
 import ./board { Board, side_of }
 import ./braille { Column }
 
-pub view Pieces(board: Board) {
+// A piece that's being dragged, and how many pixels the pointer is from the picture's top left.
+pub data Held { piece: Size, x: F64, y: F64 }
+
+pub view Pieces(board: Board, held: Held? = none) {
   // A piece that has moved leaves a trace, so the starting word can still be read.
   for piece, column in board.pieces key piece {
     if board.slot_of(piece) is none { continue }
@@ -12,17 +15,26 @@ pub view Pieces(board: Board) {
   for piece, column in board.pieces key piece {
     slot = board.slot_of(piece)
     state: State = if slot is none { :waiting } else { :placed }
-    <Piece piece={piece} column={column} place={slot else piece} state={state}/>
+    <Piece
+      piece={piece}
+      column={column}
+      place={slot else piece}
+      state={state}
+      held={if held?.piece == piece { held } else { none }}
+    />
   }
 }
 
 type State = waiting | placed | trace
 
-view Piece(piece: Size, column: Column, place: Size, state: State) {
+view Piece(piece: Size, column: Column, place: Size, state: State, held: Held? = none) {
   live side = side_of(place)
 
   <svg
     class="piece tint-{piece / 2} {@side.name} {state.name}"
+    class.held={held is not none}
+    style.--x="{held?.x else 0.0}px"
+    style.--y="{held?.y else 0.0}px"
     style.--cell={place / 2}
     viewBox="0 0 40 100"
     aria-hidden="true"

@@ -19,10 +19,12 @@
   outline: none;
   opacity: 1;
   cursor: pointer;
+  touch-action: none;
 }
 
 .place[aria-disabled="true"] {
   cursor: default;
+  touch-action: auto;
 }
 
 .place::before {

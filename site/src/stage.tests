@@ -39,9 +39,11 @@ test "a column keeps its rows when it changes sides, and its dots are renumbered
 
 test "a piece is drawn over its slot, with a thread from where it was cut" {
   tab = open_tab("/")
+  tab.set_reduced_motion(true)
   click_pieces(tab, [0, 1, 7])
   expect tab.attribute(css(".threads .tint-3"), "d") == "M 370 0 C 370 60 130 40 130 100"
-  expect tab.attribute(css(".placed.left.tint-3"), "style") == "--cell: 1;"
+  drawn = tab.bounding_box(css(".placed.tint-3"))
+  expect [1, 2, 3].filter(slot => drawn.overlaps(tab.bounding_box(css("#slot-{slot}")))) == [2]
 }
 
 test "half a letter shows what each spare column would make of it" {

@@ -1,0 +1,54 @@
+import test_tabs { BrowserTab, css, open_blank_tab, open_tab }
+import ./helpers { found, made, type_letters }
+
+with test_tabs
+
+fn carry(tab: BrowserTab, from: Str, to: Str) {
+  tab.point_at(css(from), 20, 20)
+  tab.pointer_down()
+  tab.point_at(css(to), 20, 50)
+  expect tab.count(css(".held")) == 1
+}
+
+test "a column can be dragged to any slot, onto another, or back" {
+  tab = open_tab("/")
+  type_letters(tab, "be")
+  tab.drag(css("#piece-7"), css("#slot-5"))
+  tab.drag(css("#piece-6"), css("#slot-4"))
+  tab.drag(css("#slot-2"), css("#slot-3"))
+  expect found(tab) == ["BED", "BID"]
+  tab.drag(css("#slot-0"), css("#piece-4"))
+  expect made(tab) == "½ID"
+}
+
+test "a column that's dropped where it was isn't also clicked" {
+  tab = open_tab("/")
+  type_letters(tab, "b")
+  carry(tab, "#slot-0", "#slot-0")
+  tab.pointer_up()
+  expect made(tab) == "B"
+}
+
+test "Escape gives up a drag, and leaves the board as it was" {
+  tab = open_tab("/")
+  type_letters(tab, "b")
+  carry(tab, "#piece-7", "#slot-2")
+  tab.press("escape")
+  tab.pointer_up()
+  expect made(tab) == "B" and tab.count(css(".held")) == 0
+}
+
+test "a finger can tap or drag, and a touch that's canceled moves nothing" {
+  tab = open_blank_tab()
+  tab.add_touch_screen()
+  tab.visit("/")
+  tab.tap(css("#piece-2"))
+  tab.finger_down(css("#piece-1"), 20, 20)
+  tab.finger_move(css("#slot-1"), 20, 20)
+  tab.cancel_touch()
+  expect made(tab) == "½" and tab.count(css(".held")) == 0
+  tab.finger_down(css("#piece-3"), 20, 20)
+  tab.finger_move(css("#slot-1"), 20, 20)
+  tab.finger_up()
+  expect made(tab) == "A"
+}
