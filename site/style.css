@@ -28,6 +28,20 @@ h2 {
   font-family: var(--font-heading);
 }
 
+/* Two rows of pieces. Every size follows from --pitch, the width of a cell and the space round it. */
+.weave {
+  --piece-width: calc(var(--pitch) * 0.36);
+  --piece-height: calc(var(--piece-width) * 2.5);
+  --cut: calc(var(--pitch) * 0.04);
+  --thread-height: max(3.5rem, var(--pitch) * 0.55);
+  --corner: calc(var(--pitch) * 0.11);
+  --left-corners: var(--corner) 3px 3px var(--corner);
+  --right-corners: 3px var(--corner) var(--corner) 3px;
+  width: calc(var(--pitch) * var(--cells));
+  margin-inline: auto;
+  user-select: none;
+}
+
 /* Each letter of the starting word has a color, which its two columns keep wherever they go. */
 .tint-0 { --tint: #ffb59e }
 .tint-1 { --tint: #ffdf8e }

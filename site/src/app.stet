@@ -3,14 +3,12 @@ import icons { Icon }
 import widgets/toasts
 import widgets/tooltips
 import ./alphabet { Alphabet }
-import ./chooser { Chooser }
+import ./dialogs { Dialogs }
 import ./findings { Findings }
 import ./keys
 import ./play_area { PlayArea }
 
 view Page() {
-  var is_choosing = false
-
   <div class="page" on.keydown={keys.press(event)}>
     <header>
       <img src="/icon.svg" alt="" width="36" height="36"/>
@@ -18,13 +16,16 @@ view Page() {
         <h1>"Half a Braille Letter"</h1>
         <p>"Pair the columns afresh to find the words hiding in the same dots."</p>
       </hgroup>
-      <button on.click={@is_choosing = true}><Icon name={icons.scissors}/>"Choose a word"</button>
+      <button on.click={dialogs.open(:help)}><Icon name={icons.book_open}/>"How to play"</button>
+      <button on.click={dialogs.open(:chooser)}>
+        <Icon name={icons.scissors}/>"Choose a word"
+      </button>
     </header>
     <main>
       <div class="stack"><PlayArea/><Alphabet/></div>
       <Findings/>
     </main>
-    if @is_choosing { <Chooser on.close={@is_choosing = false}/> }
+    <Dialogs/>
     <toasts.ToastList/>
     <tooltips.Tooltips/>
   </div>

@@ -1,13 +1,16 @@
 // The keys that work anywhere on the page.
 import widgets/shortcuts
 import ./braille { Letter }
+import ./dialogs
 import ./game
 
-pub type Shortcut = erase | clear
+pub type Shortcut = erase | clear | hint | choose
 
 pub const commands = [
   shortcuts.Command { id: Shortcut.erase, label: "Erase the last letter", keys: "backspace" },
   shortcuts.Command { id: Shortcut.clear, label: "Clear the board", keys: "escape" },
+  shortcuts.Command { id: Shortcut.hint, label: "Get a hint for a twin", keys: "?" },
+  shortcuts.Command { id: Shortcut.choose, label: "Choose another word", keys: "/" },
 ]
 
 var listener = shortcuts.Listener()
@@ -21,6 +24,9 @@ pub fn press(event: KeyEvent) {
 
     // People end a typed word with Enter, which mustn't press whichever button they last used.
     Window.focus("board")
+  } else if event.key is "ArrowLeft" | "ArrowRight" and not has_modifier(event) {
+    // A toolbar keeps its own arrows, so the focus is somewhere else.
+    Window.focus("piece-0")
   }
 }
 
@@ -28,10 +34,14 @@ fn run(shortcut: Shortcut) {
   match shortcut {
     :erase => game.erase()
     :clear => game.clear()
+    :hint => game.ask_for_hint(:twins)
+    :choose => dialogs.open(:chooser)
   }
 }
 
 fn letter_typed(event: KeyEvent) -> Letter? {
-  if event.ctrl or event.alt or event.meta or event.repeat { return none }
+  if has_modifier(event) or event.repeat { return none }
   Letter.from_name(event.key.lower_ascii())
 }
+
+fn has_modifier(event: KeyEvent) -> Bool { event.ctrl or event.alt or event.meta }

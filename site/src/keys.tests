@@ -54,3 +54,17 @@ test "each row of columns is one stop for Tab" {
   tab.press("shift+tab")
   expect tab.is_focused(css("#piece-2"))
 }
+
+test "an arrow goes to the columns from anywhere" {
+  tab = open_tab("/")
+  tab.press("right")
+  expect tab.is_focused(css("#piece-0"))
+}
+
+test "there are keys for a hint and for choosing a word" {
+  tab = open_tab("/")
+  tab.press("?")
+  expect tab.is_visible("Hint: a twin begins with dots 1-2.")
+  tab.press("/")
+  expect tab.is_visible("Your own word")
+}

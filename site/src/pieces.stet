@@ -67,7 +67,7 @@ pub view Threads(board: Board) {
   </svg>
 }
 
-// This follows --piece-width and --cut in stage.css.
+// This follows --piece-width and --cut in style.css.
 fn middle_of(place: Size) -> Int {
   100 * (place / 2) + if side_of(place) == :left { 30 } else { 70 }
 }

@@ -1,16 +1,5 @@
-/* Every size follows from --pitch, which is the width of one cell with the space around it. */
 .stage {
-  --pitch: min(100cqw / var(--cells), clamp(6rem, 17svh, 10rem));
-  --piece-width: calc(var(--pitch) * 0.36);
-  --piece-height: calc(var(--piece-width) * 2.5);
-  --cut: calc(var(--pitch) * 0.04);
-  --thread-height: max(3.5rem, var(--pitch) * 0.55);
-  --corner: calc(var(--pitch) * 0.11);
-  --left-corners: var(--corner) 3px 3px var(--corner);
-  --right-corners: 3px var(--corner) var(--corner) 3px;
-  width: calc(var(--pitch) * var(--cells));
-  margin-inline: auto;
-  user-select: none;
+  --pitch: min(100cqw / var(--cells), clamp(6rem, 25svh - 4rem, 11rem));
 }
 
 .captions {

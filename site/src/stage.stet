@@ -6,7 +6,7 @@ import ./rows { Rows }
 import ./wording
 
 pub view Stage() {
-  <div class="stage" style.--cells={game.puzzle.start.letters.size}>
+  <div class="stage weave" style.--cells={game.puzzle.start.letters.size}>
     <ol class="captions start" aria-label="Starting word">
       for i, letter in game.puzzle.start.letters key i {
         <li><Caption reading={:letter(letter)}/></li>

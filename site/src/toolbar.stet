@@ -13,6 +13,7 @@ pub view Toolbar(name: Str, count: Size, item: view(Size, Int), ...div) {
     move = list_keys.move_for(event.key, :row) else return
     next = list_keys.item_after(move, @current, count, :wrap, _ => true) else return
     event.prevent_default()
+    event.stop_propagation()
     Window.focus("{name}-{next}")
   }
 
