@@ -12,6 +12,15 @@ header {
   padding: 0.85rem 0.25rem;
 }
 
+header button {
+  border: 1px solid var(--border);
+  background: var(--sheet);
+}
+
+header button:hover {
+  background: var(--key-hover);
+}
+
 hgroup {
   flex: 1 1 16rem;
 }

@@ -1,5 +1,6 @@
 // A puzzle that cuts a braille word into columns, to be paired afresh as other words.
 import icons { Icon }
+import widgets/floating
 import widgets/toasts
 import widgets/tooltips
 import ./alphabet { Alphabet }
@@ -27,6 +28,6 @@ view Page() {
     </main>
     <Dialogs/>
     <toasts.ToastList/>
-    <tooltips.Tooltips/>
+    <tooltips.Tooltips placement={floating.Placement { side: :top, align: :center }}/>
   </div>
 }

@@ -1,7 +1,25 @@
 import test_tabs { css, open_tab }
+import ./helpers { type_letters }
 
 test "the page opens on HAND" with test_tabs {
   tab = open_tab("/")
   expect tab.texts(css(".start b")) == ["H", "A", "N", "D"]
   expect tab.texts(css(".start small")) == ["dots 1-2-5", "dot 1", "dots 1-3-4-5", "dots 1-4-5"]
+}
+
+test "the longest puzzle and both dialogs fit a small phone" with test_tabs {
+  tab = open_tab("/?word=cowboy")
+  tab.resize(340, 700)
+  type_letters(tab, "embryo")
+  expect not tab.overflows_horizontally(css("html"))
+  for button in ["How to play", "Choose a word"] {
+    tab.click(button)
+    expect not tab.overflows_horizontally(css("dialog"))
+    tab.click("Close")
+  }
+}
+
+test "random use doesn't break the page" with test_tabs {
+  set_time_limit(120s)
+  open_tab("/").run_random_steps(120)
 }

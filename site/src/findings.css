@@ -112,6 +112,14 @@ li {
   border-bottom: 2px solid var(--dim-text);
 }
 
+/* Beside the board, a long list scrolls by itself, so that the board stays in view. */
+@media (min-width: 60rem) {
+  .findings {
+    contain: size;
+    overflow-y: auto;
+  }
+}
+
 @keyframes pop {
   0% { scale: 0.5; opacity: 0 }
   60% { scale: 1.15 }

@@ -38,6 +38,7 @@ view Tally(group: Group) {
     </header>
     <div class="bar"><div style.width="{100 * @found.size / @words.size}%"></div></div>
     match group {
+      :twins if game.is_solved => <p>"★ Solved! You used all {game.board.pieces.size} columns."</p>
       :twins => <p>
         "Use all {game.board.pieces.size} columns at once. One twin solves the puzzle."
       </p>

@@ -19,7 +19,9 @@ test "each word is listed and counted under its own heading" {
   click_pieces(tab, hag)
   expect remark(tab) == "HAG is a rare one. That’s a bonus!"
   tab.click("Clear")
+  expect tab.is_visible("Use all 8 columns at once. One twin solves the puzzle.")
   click_pieces(tab, bend)
+  expect tab.is_visible("★ Solved! You used all 8 columns.")
   expect remark(tab) == "BEND uses every column of HAND. It’s a twin!"
   expect found(tab) == ["BEND", "BED", "HAG"]
   expect tab.texts(css(".count")) == ["1 of 4", "1 of 29", "1 of 10"]
@@ -102,4 +104,11 @@ test "hints move on as words are found, until there are none left" {
   expect remark(tab) == "Hint: a twin begins with dots 1-2-4-5."
   type_letters(tab, "gain")
   expect tab.is_visible("4 of 4") and not tab.is_visible("Hint for a twin")
+}
+
+test "a longer word has a heading for each length" {
+  tab = open_tab("/?word=igloo")
+  type_letters(tab, "robe")
+  expect tab.texts(css(".tally h3")) == ["Twins", "4 letters", "3 letters", "Bonus words"]
+  expect tab.texts(css(".count")) == ["0 of 3", "1 of 34", "1 of 57", "0 of 43"]
 }

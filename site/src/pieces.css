@@ -61,9 +61,9 @@ text {
 
 .piece.trace {
   --ink: var(--tint);
-  background: none;
+  background: color-mix(in srgb, var(--tint) 14%, transparent);
   box-shadow: none;
-  opacity: 0.6;
+  opacity: 0.65;
   animation: none;
 }
 

@@ -79,13 +79,14 @@ fn slot_near(pointer: dragging.Point) -> Size? {
 
 // The place that a piece was cut from.
 view Home(piece: Size, ...button) {
-  live description = wording.column(game.board.pieces[piece], side_of(piece))
   live preview = game.board.preview(piece)?.capital()
+  live outcome = @preview.map(letter => ", makes {letter}") else ""
+  live description = wording.column(game.board.pieces[piece], side_of(piece)) + @outcome
 
   <button
     id="piece-{piece}"
     class="plain place {side_of(piece).name}"
-    aria-label="Column {piece + 1}: {@description}{@preview.map(letter => ", makes {letter}") else ""}"
+    aria-label="Column {piece + 1}: {@description}"
     aria-pressed={game.board.slot_of(piece) is not none}
     data-tip={@description}
     on.keydown.down.prevent={Window.focus("slot-{piece}")}

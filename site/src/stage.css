@@ -1,5 +1,5 @@
 .stage {
-  --pitch: min(100cqw / var(--cells), clamp(6rem, 25svh - 4rem, 11rem));
+  --pitch: min(100cqw / var(--cells), clamp(6rem, 42svh - 12.3rem, 11rem));
 }
 
 .captions {
@@ -19,7 +19,7 @@
 
 .captions b {
   display: block;
-  font: 700 2rem/1.1 var(--font-heading);
+  font: 700 min(2rem, var(--pitch) * 0.4) / 1.1 var(--font-heading);
 }
 
 .captions small {
@@ -43,12 +43,12 @@
 
 .swap {
   position: absolute;
-  top: 0.1rem;
+  top: 0;
   left: calc(50% + min(1rem, var(--pitch) * 0.15));
   display: grid;
   place-content: center;
-  width: 1.6rem;
-  height: 2rem;
+  width: 1.5rem;
+  height: min(2.2rem, var(--pitch) * 0.44);
   min-height: 0;
   border-radius: 0.4rem;
   color: var(--faint-chalk);
@@ -56,4 +56,15 @@
 
 .swap:hover {
   background: #fff2;
+}
+
+@media (max-width: 32rem) {
+  /* This puts the numbers on a line of their own, below the word "dots". */
+  .captions small {
+    word-spacing: 100vw;
+  }
+
+  .swap {
+    font-size: 0.7rem;
+  }
 }
