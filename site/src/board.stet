@@ -28,7 +28,12 @@ pub fn Board.slot_of(self, piece: Size) -> Size? { @slots.find_where(slot => slo
 
 pub fn Board.first_gap(self) -> Size? { @slots.find_where(slot => slot is none) }
 
-pub fn Board.column_in(self, slot: Size) -> Column? { @pieces[try @slots[slot]] }
+pub fn Board.column_in(self, slot: Size) -> Column? {
+  // A piece has the same dots in any slot, on either side of a cell.
+  claim if @slots[slot] is some(piece) { result == @pieces[piece] } else { result is none }
+
+  @pieces[try @slots[slot]]
+}
 
 // Whatever was in the slot goes to where the piece came from, which may be off the board.
 pub fn Board.put(edit self, piece: Size, slot: Size) {

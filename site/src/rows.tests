@@ -52,3 +52,15 @@ test "a finger can tap or drag, and a touch that's canceled moves nothing" {
   tab.finger_up()
   expect made(tab) == "A"
 }
+
+test "going back to a shorter word in the middle of a drag drops nothing on its board" {
+  tab = open_tab("/?word=bet")
+  tab.click("Choose a word")
+  tab.click("COWBOY")
+  carry(tab, "#piece-11", "#slot-3")
+  tab.back()
+  tab.pointer_up()
+  expect made(tab) == "" and tab.count(css(".piece")) == 6
+  type_letters(tab, "hat")
+  expect found(tab) == ["HAT"]
+}
