@@ -1,5 +1,5 @@
 import test_tabs { BrowserTab, css, open_tab }
-import ./helpers { made, remark, type_letters }
+import ./helpers { dots_drawn, made, remark, type_letters }
 
 with test_tabs
 
@@ -32,11 +32,6 @@ test "a letter that can't be made says what it needs, and changes nothing" {
 test "the chart draws each letter's own dots" {
   tab = open_tab("/")
   for position, letter in Letter.all {
-    drawn = [1, 2, 3, 4, 5, 6].filter(dot => {
-      (x, y) = (if dot <= 3 { 5 } else { 15 }, 5 + 10 * ((dot - 1) % 3))
-      tab.count(css("#letter-{position} .raised[cx='{x}'][cy='{y}']")) == 1
-    })
-
-    expect drawn == letter.cell().dots()
+    expect dots_drawn(tab, "#letter-{position}") == letter.cell().dots()
   }
 }

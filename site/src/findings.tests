@@ -1,5 +1,5 @@
 import test_tabs { css, open_tab }
-import ./helpers { click_pieces, found, remark, type_letters }
+import ./helpers { click_pieces, dots_drawn, found, remark, type_letters }
 
 with test_tabs
 
@@ -24,6 +24,7 @@ test "each word is listed and counted under its own heading" {
   expect tab.is_visible("★ Solved! You used all 8 columns.")
   expect remark(tab) == "BEND uses every column of HAND. It’s a twin!"
   expect found(tab) == ["BEND", "BED", "HAG"]
+  expect tab.texts(css(".found.current")) == ["BEND"]
   expect tab.texts(css(".count")) == ["1 of 4", "1 of 29", "1 of 10"]
   expect tab.attribute(css(".twins .bar div"), "style") == "width: 25%;"
 }
@@ -85,6 +86,8 @@ test "each hint shows one more letter in braille, and is remembered" {
   expect remark(tab) == "Hint: a twin begins with dots 1-2, then dots 1-5."
   tab.reload()
   expect tab.count(css(".hint .glyph")) == 2 and tab.count(css(".hint .unknown")) == 2
+  expect dots_drawn(tab, ".hint .glyph:nth-of-type(1)") == [1, 2]
+  expect dots_drawn(tab, ".hint .glyph:nth-of-type(2)") == [1, 5]
   for _ in 0..3 { tab.click("Hint for a twin") }
   expect remark(tab)
     == "Hint: a twin is dots 1-2, then dots 1-5, then dots 1-3-4-5, then dots 1-4-5."

@@ -21,3 +21,11 @@ pub fn type_letters(tab: BrowserTab, letters: Str) {
 }
 
 pub fn starting_word(tab: BrowserTab) -> Text { tab.texts(css(".start b")).join("") }
+
+// The numbers of the dots that are drawn raised in a small braille cell.
+pub fn dots_drawn(tab: BrowserTab, glyph: Str) -> List<Int> {
+  [1, 2, 3, 4, 5, 6].filter(dot => {
+    (x, y) = (if dot <= 3 { 5 } else { 15 }, 5 + 10 * ((dot - 1) % 3))
+    tab.count(css("{glyph} .raised[cx='{x}'][cy='{y}']")) == 1
+  })
+}

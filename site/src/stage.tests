@@ -26,6 +26,8 @@ test "a column that's chosen again goes back, from either row" {
   tab.click("Cell 1, left: top dot (dot 1)")
   click_pieces(tab, [4])
   expect made(tab) == "O"
+  expect [1, 2, 4].filter(piece => tab.attribute(css("#piece-{piece}"), "aria-pressed") == "true")
+    == [1, 4]
 }
 
 test "a column keeps its rows when it changes sides, and its dots are renumbered" {
@@ -44,6 +46,7 @@ test "a piece is drawn over its slot, with a thread from where it was cut" {
   expect tab.attribute(css(".threads .tint-3"), "d") == "M 370 0 C 370 60 130 40 130 100"
   drawn = tab.bounding_box(css(".placed.tint-3"))
   expect [1, 2, 3].filter(slot => drawn.overlaps(tab.bounding_box(css("#slot-{slot}")))) == [2]
+  expect tab.bounding_box(css(".trace.tint-3")).overlaps(tab.bounding_box(css("#piece-7")))
 }
 
 test "half a letter shows what each spare column would make of it" {
