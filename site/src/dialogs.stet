@@ -6,6 +6,8 @@ pub type Kind = chooser | help
 
 var shown: Kind? = none
 
+pub live is_open = @shown is not none
+
 pub fn open(kind: Kind) { @shown = kind }
 
 pub view Dialogs() {

@@ -1,4 +1,4 @@
-import test_tabs { BrowserTab, css }
+import test_tabs { BrowserTab, css, role }
 import ./word { Word }
 
 pub fn spelled(text: Str) -> Word {
@@ -19,6 +19,13 @@ pub fn found(tab: BrowserTab) -> List<Text> { tab.texts(css(".found")) }
 pub fn type_letters(tab: BrowserTab, letters: Str) {
   for letter in letters.chars { tab.press("{letter}") }
 }
+
+// Presses each of the keys, whose names are separated by spaces.
+pub fn press_keys(tab: BrowserTab, keys: Str) {
+  for key in keys.words() { tab.press(key) }
+}
+
+pub fn tooltip(tab: BrowserTab) -> Text { tab.texts(role(:tooltip)).join("") }
 
 pub fn starting_word(tab: BrowserTab) -> Text { tab.texts(css(".start b")).join("") }
 

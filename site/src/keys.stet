@@ -1,4 +1,5 @@
 // The keys that work anywhere on the page.
+import browser
 import widgets/shortcuts
 import ./braille { Letter }
 import ./dialogs
@@ -33,7 +34,7 @@ pub fn press(event: KeyEvent) {
 fn run(shortcut: Shortcut) {
   match shortcut {
     :erase => game.erase()
-    :clear => game.clear()
+    :clear => {}  // The rows have already heard it, through `Escape`.
     :hint => game.ask_for_hint(:twins)
     :choose => dialogs.open(:chooser)
   }
@@ -45,3 +46,18 @@ fn letter_typed(event: KeyEvent) -> Letter? {
 }
 
 fn has_modifier(event: KeyEvent) -> Bool { event.ctrl or event.alt or event.meta }
+
+// Hears Escape anywhere outside a dialog. A tooltip keeps that key from every `on.keydown`, so this
+// listens at the window, before the key goes down into the page.
+pub view Escape(on.press) {
+  <span
+    hidden
+    on.mount={window.on_keydown(key => if is_escape(key) { on.press() }, capture: true)}
+  ></span>
+}
+
+// A repeat doesn't count, or a long press that ends a dialog or a drag would clear the board too.
+fn is_escape(key: KeyboardEvent) -> Bool {
+  is_alone = not (key.shift_key or key.ctrl_key or key.alt_key or key.meta_key)
+  key.key == "Escape" and is_alone and not key.repeat and not dialogs.is_open
+}

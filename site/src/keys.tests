@@ -1,5 +1,5 @@
-import test_tabs { css, open_tab }
-import ./helpers { click_pieces, found, made, type_letters }
+import test_tabs { css, open_tab, wait }
+import ./helpers { click_pieces, found, made, press_keys, tooltip, type_letters }
 
 with test_tabs
 
@@ -13,6 +13,57 @@ test "words can be typed, erased and cleared" {
   expect made(tab) == ""
   tab.press("backspace")
   expect found(tab) == ["BIND", "BIN"]
+}
+
+test "one Escape hides the focused column's tooltip and clears the board" {
+  tab = open_tab("/")
+  press_keys(tab, "right space right space right")
+  wait(1s)
+  expect made(tab) == "H" and tooltip(tab) == "top dot (dot 1)"
+  tab.press("escape")
+  expect made(tab) == "" and tooltip(tab) == ""
+  expect tab.is_focused(css("#piece-2"))
+}
+
+test "one Escape hides a tooltip under the pointer and clears the board, in a later puzzle too" {
+  tab = open_tab("/?word=bet")
+  tab.click("Choose a word")
+  tab.click("HAND")
+  for (target, tip) in [
+    ("#piece-2", "top dot (dot 1)"),
+    ("#slot-1", "middle dot (dot 5)"),
+    (".swap", "Swap halves"),
+  ] {
+    type_letters(tab, "h")
+    tab.hover(css(target))
+    wait(1s)
+    expect made(tab) == "H" and tooltip(tab) == tip
+    tab.press("escape")
+    expect made(tab) == "" and tooltip(tab) == ""
+  }
+}
+
+test "an Escape that closes a dialog leaves the board alone, however long it's held" {
+  tab = open_tab("/")
+  press_keys(tab, "right space right space right")
+  wait(1s)
+  tab.press("/")
+  wait(1s)
+  expect tab.count(css("dialog")) == 1
+  tab.key_down("escape")
+  wait(1s)
+  tab.key_repeat("escape")
+  tab.key_repeat("escape")
+  tab.key_up("escape")
+  expect tab.count(css("dialog")) == 0 and made(tab) == "H"
+  tab.press("escape")
+  expect made(tab) == ""
+}
+
+test "Escape with another key held leaves the board alone" {
+  tab = open_tab("/")
+  press_keys(tab, "h shift+escape ctrl+escape alt+escape meta+escape")
+  expect made(tab) == "H"
 }
 
 test "Enter after typing clears the board, and doesn't press the last button used" {

@@ -4,6 +4,7 @@ import page
 import extra/sortable/dragging
 import ./board { side_of }
 import ./game
+import ./keys
 import ./pieces { Held, Pieces, Threads }
 import ./toolbar { Toolbar }
 import ./wording
@@ -20,7 +21,7 @@ pub view Rows() {
   )
 
   fn lift(piece: Size) {
-    // The rows take the release, so that it isn't a click, and the focus, so that they hear Escape.
+    // The rows take the release, so that it isn't a click.
     @drag.capture_in(document.element("div#rows"))
     Window.focus("piece-{piece}")
     carry(piece)
@@ -36,17 +37,16 @@ pub view Rows() {
     game.move(dropped.piece, slot_near(@drag.pointer))
   }
 
-  fn give_up(event: KeyEvent) {
-    if @held.take() is none { return }
-    @drag.stop()
-    event.stop_propagation()
+  fn give_up_drag_or_clear() {
+    if @held.take() is none { game.clear() } else { @drag.stop() }
   }
 
   fn press(piece: Size?, event: PointerEvent) {
     @drag.begin(piece else return, event.handle, on_handle: true)
   }
 
-  <div id="rows" class="rows" on.keydown.escape={give_up(event)}>
+  <div id="rows" class="rows">
+    <keys.Escape on.press={give_up_drag_or_clear()}/>
     <Toolbar class="places" name="piece" count={game.board.pieces.size} aria-label="Columns">
       view item(piece, tabindex) {
         <Home piece={piece} tabindex={tabindex} on.pointerdown={press(piece, event)}/>

@@ -1,5 +1,5 @@
-import test_tabs { BrowserTab, css, open_blank_tab, open_tab }
-import ./helpers { found, made, type_letters }
+import test_tabs { BrowserTab, css, open_blank_tab, open_tab, wait }
+import ./helpers { found, made, press_keys, tooltip, type_letters }
 
 with test_tabs
 
@@ -36,6 +36,29 @@ test "Escape gives up a drag, and leaves the board as it was" {
   tab.press("escape")
   tab.pointer_up()
   expect made(tab) == "B" and tab.count(css(".held")) == 0
+}
+
+test "one Escape gives up a slow drag, and holding it doesn't go on to clear the board" {
+  tab = open_tab("/")
+  type_letters(tab, "b")
+  carry(tab, "#piece-7", "#slot-2")
+  tab.press("left")
+  wait(1s)
+  expect tooltip(tab) == "top dot (dot 1)"
+  tab.key_down("escape")
+  expect tooltip(tab) == "" and tab.count(css(".held")) == 0
+  tab.key_repeat("escape")
+  tab.key_up("escape")
+  tab.pointer_up()
+  expect made(tab) == "B"
+}
+
+test "Escape gives up a drag even if typing has moved the focus" {
+  tab = open_tab("/")
+  carry(tab, "#piece-7", "#slot-2")
+  press_keys(tab, "b escape")
+  tab.pointer_up()
+  expect made(tab) == "B"
 }
 
 test "a finger can tap or drag, and a touch that's canceled moves nothing" {
