@@ -6,6 +6,7 @@ import ./word { Word }
 // The slots hold only the pieces' numbers, so no move has a way to flip a column.
 pub type Board { pub readonly pieces: List<Column>, pub readonly slots: List<Size?> }
   claim @slots.size == @pieces.size
+  claim @slots.size % 2 == 0
   claim every slot in @slots {
     if slot is some(piece) { piece < @pieces.size }
   }
@@ -22,11 +23,28 @@ pub fn Board.new(start: Word) -> Board {
   Board { slots: List.filled(pieces.size, none), pieces }
 }
 
-pub fn Board.is_empty(self) -> Bool { @slots.all(slot => slot is none) }
+pub fn Board.is_empty(self) -> Bool {
+  claim result == every slot in @slots { slot is none }
 
-pub fn Board.slot_of(self, piece: Size) -> Size? { @slots.find_where(slot => slot == piece) }
+  @slots.all(slot => slot is none)
+}
 
-pub fn Board.first_gap(self) -> Size? { @slots.find_where(slot => slot is none) }
+pub fn Board.slot_of(self, piece: Size) -> Size? {
+  claim if result is some(slot) {
+    @slots[slot] == piece
+  } else {
+    every slot in @slots { slot != piece }
+  }
+
+  @slots.find_where(slot => slot == piece)
+}
+
+pub fn Board.first_gap(self) -> Size? {
+  claim if result is some(gap) { @slots[gap] is none }
+  claim every slot in 0..(result else @slots.size) { @slots[slot] is not none }
+
+  @slots.find_where(slot => slot is none)
+}
 
 pub fn Board.column_in(self, slot: Size) -> Column? {
   // A piece has the same dots in any slot, on either side of a cell.
@@ -40,18 +58,32 @@ pub fn Board.put(edit self, piece: Size, slot: Size) {
   require piece < @pieces.size and slot < @slots.size
   claim @pieces == old @pieces
   claim @slots[slot] == piece
+  claim every other, was in old @slots {
+    other == slot or @slots[other] == if was == piece { (old @slots)[slot] } else { was }
+  }
 
   if @slot_of(piece) is some(from) { @slots.swap(from, slot) } else { @slots[slot] = piece }
 }
 
 pub fn Board.take_out(edit self, slot: Size) {
   claim @pieces == old @pieces
+  claim every i, was in old @slots {
+    if i == slot { @slots[i] is none } else { @slots[i] == was }
+  }
 
   @slots[slot] = none
 }
 
+spec fn differ_only_in(cell: Int, one: Board, other: Board) -> Bool {
+  one.slots.size == other.slots.size
+    and every i, slot in one.slots { i / 2 == cell or slot == other.slots[i] }
+}
+
 pub fn Board.swap_halves(edit self, cell: Size) {
   claim @pieces == old @pieces
+  claim @slots[2 * cell] == (old @slots)[2 * cell + 1]
+  claim @slots[2 * cell + 1] == (old @slots)[2 * cell]
+  claim differ_only_in(cell, self, old self)
 
   @slots.swap(2 * cell, 2 * cell + 1)
 }
@@ -61,8 +93,18 @@ fn Board.empty_cell(edit self, cell: Size) {
   @take_out(2 * cell + 1)
 }
 
+spec fn is_last_filled(board: Board, slot: Int) -> Bool {
+  every i, held in board.slots { i < slot or (held is none) == (i > slot) }
+}
+
 pub fn Board.erase_last_cell(edit self) {
   claim @pieces == old @pieces
+  claim if (old self).is_empty() { identical(self, old self) }
+  claim every last in 0..@slots.size {
+    if is_last_filled(old self, last) {
+      @read(last / 2) == :empty and differ_only_in(last / 2, self, old self)
+    }
+  }
 
   if @slots.find_last_where(slot => slot is not none) is some(last) { @empty_cell(last / 2) }
 }
@@ -70,11 +112,33 @@ pub fn Board.erase_last_cell(edit self) {
 // Why a letter can't be written.
 pub type Obstacle = board_is_full | lacks(Column)
 
+// The piece has these dots, and no other cell is using it.
+spec fn can_supply(board: Board, cell: Int, piece: Int, column: Column) -> Bool {
+  0 <= piece < board.pieces.size
+    and board.pieces[piece] == column
+    and every i, slot in board.slots {
+      if slot is some(held) and held == piece { i / 2 == cell }
+    }
+}
+
+// There's an unfinished cell, and two different pieces can make the letter in it.
+spec fn has_room_and_pieces(board: Board, letter: Letter) -> Bool {
+  gap = board.first_gap() else return false
+  any left in 0..board.pieces.size {
+    can_supply(board, gap / 2, left, letter.left) and any right in 0..board.pieces.size {
+      right != left and can_supply(board, gap / 2, right, letter.right)
+    }
+  }
+}
+
 // Fills the first unfinished cell with the letter. A column that's alone there can be used for it.
 pub fn Board.write(edit self, letter: Letter) {
   claim @pieces == old @pieces
   claim if fails { identical(self, old self) }
-  claim if succeeds and (old self).first_gap() is some(gap) { @read(gap / 2) == :letter(letter) }
+  claim succeeds == has_room_and_pieces(old self, letter)
+  claim if succeeds and (old self).first_gap() is some(gap) {
+    @read(gap / 2) == :letter(letter) and differ_only_in(gap / 2, self, old self)
+  }
 
   cell = (@first_gap() else fail Obstacle.board_is_full) / 2
   var written = self
@@ -93,6 +157,8 @@ fn Board.spare_piece(self, column: Column) -> Size {
 }
 
 pub fn Board.can_write(self, letter: Letter) -> Bool {
+  claim result == has_room_and_pieces(self, letter)
+
   var trial = copy self
   trial.write(letter) catch _ { return false }
   true

@@ -39,6 +39,16 @@ test "writing a letter replaces half of one" {
   expect board.slots == [2, 3, none, none, none, none]
 }
 
+test "a letter goes in the first unfinished cell, and takes nothing from a later one" {
+  var board = Board(spelled("hat"))
+  board.put(3, 5)
+  expect board.write(:a) fails :lacks(:blank)
+  board.write(:e)
+  expect board.slots == [2, 1, none, none, none, 3]
+  board.erase_last_cell()
+  expect board.slots == [2, 1, none, none, none, none]
+}
+
 test "a word may begin in any cell, but can't have a hole, a half or a stray cell" {
   var board = board_with("hand", "hand")
   board.take_out(0)
