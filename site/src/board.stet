@@ -173,6 +173,12 @@ pub fn Board.read(self, cell: Size) -> Reading {
       == (@column_in(2 * cell) == letter.left and @column_in(2 * cell + 1) == letter.right)
   }
 
+  spec filled = Int(@slots[2 * cell] is not none) + Int(@slots[2 * cell + 1] is not none)
+  claim (result == :empty) == (filled == 0) and (result == :half) == (filled == 1)
+  claim if result is :no_letter(stray) {
+    @column_in(2 * cell) == stray.left and @column_in(2 * cell + 1) == stray.right
+  }
+
   match (@column_in(2 * cell), @column_in(2 * cell + 1)) {
     (some(left), some(right)) => {
       pair = Cell { left, right }
@@ -184,11 +190,27 @@ pub fn Board.read(self, cell: Size) -> Reading {
 }
 
 pub fn Board.readings(self) -> List<Reading> {
+  claim 2 * result.size == @slots.size
+  claim every cell, reading in result { reading == @read(cell) }
+
   List.filled_by(@slots.size / 2, cell => @read(cell))
 }
 
 // The letter that a spare piece would finish, if it were put in the first gap.
 pub fn Board.preview(self, piece: Size) -> Letter? {
+  claim if @slot_of(piece) is none and @first_gap() is some(at) {
+    every made: Letter {
+      (result == made)
+        == if at % 2 == 0 {
+          @pieces[piece] == made.left and @column_in(at + 1) == made.right
+        } else {
+          @column_in(at - 1) == made.left and @pieces[piece] == made.right
+        }
+    }
+  } else {
+    result is none
+  }
+
   if @slot_of(piece) is not none { return none }
   gap = try @first_gap()
   var trial = copy self
@@ -196,17 +218,46 @@ pub fn Board.preview(self, piece: Size) -> Letter? {
   if trial.read(gap / 2) is :letter(letter) { letter } else { none }
 }
 
+// The word's columns lie in order from the left half of this cell on, and every other slot is
+// empty.
+spec fn spells_from(board: Board, first_cell: Int, word: Word) -> Bool {
+  cells = board.slots.size / 2
+  end = first_cell + word.letters.size
+  0 <= first_cell < end <= cells and every cell in 0..cells {
+    if first_cell <= cell < end {
+      board.column_in(2 * cell) == word.letters[cell - first_cell].left
+        and board.column_in(2 * cell + 1) == word.letters[cell - first_cell].right
+    } else {
+      board.slots[2 * cell] is none and board.slots[2 * cell + 1] is none
+    }
+  }
+}
+
 // The board spells a word if it holds one unbroken run of letters, and nothing else.
 pub fn Board.word(self) -> Word? {
+  claim if result is some(word) {
+    any cell in 0..@slots.size { spells_from(self, cell, word) }
+  }
+
+  claim every word: Word {
+    every cell in 0..@slots.size {
+      if spells_from(self, cell, word) { result == word }
+    }
+  }
+
   readings = @readings()
   first = try readings.find_where(reading => reading != :empty)
   last = try readings.find_last_where(reading => reading != :empty)
   var letters = List<Letter>()
-  for reading in readings[first..last + 1] {
+  for done, reading in readings[first..last + 1] {
+    invariant letters.size == done
+    invariant every cell in first..first + done { readings[cell] == :letter(letters[cell - first]) }
+
     :letter(letter) = reading else return none
     letters.push(letter)
   }
 
+  prove spells_from(self, first, Word { letters })
   Word { letters }
 }
 
