@@ -1,7 +1,9 @@
 // Where the player has put each column. A piece is one of the starting word's columns, known by its
 // place in that word. A slot is half of a new cell: slots 0 and 1 make cell 0, and so on.
 import ./braille { Cell, Column, Letter, Side }
-import ./word { Word }
+import ./word { Word, twin_exactly_when_as_long }
+
+part proofs/board
 
 // The slots hold only the pieces' numbers, so no move has a way to flip a column.
 pub type Board { pub readonly pieces: List<Column>, pub readonly slots: List<Size?> }
@@ -259,6 +261,29 @@ pub fn Board.word(self) -> Word? {
 
   prove spells_from(self, first, Word { letters })
   Word { letters }
+}
+
+spec fn uses_every_piece(board: Board) -> Bool {
+  every piece in 0..board.pieces.size { board.slot_of(piece) is not none }
+}
+
+// However the pieces are moved, they never spell a word that needs a column they haven't got.
+pub proof fn word_fits_in_start(board: Board, start: Word, made: Word) {
+  require board.pieces == start.columns() and board.word() == made
+  claim made.fits_in(start)
+  claim made.is_twin_of(start) == (made != start and uses_every_piece(board))
+
+  prove every cell in 0..board.slots.size {
+    if spells_from(board, cell, made) {
+      is_within(made.columns(), board.pieces)
+        and (2 * made.letters.size == board.pieces.size) == uses_every_piece(board)
+    }
+  } by {
+    uses_no_more(board, cell, made, made.columns())
+    uses_all_when_as_long(board, cell, made)
+  }
+
+  if made.fits_in(start) returns true { twin_exactly_when_as_long(made, start) }
 }
 
 // Which half of its cell a slot is, or which half of its letter a piece was.

@@ -1,6 +1,8 @@
 // A word, and the columns that it's made of.
 import ./braille { Column, Letter }
 
+part proofs/word
+
 pub data Word { letters: List<Letter> }
 
 // Returns none if the text has anything but the letters A to Z, in either case.
@@ -28,7 +30,12 @@ pub fn Word.columns(self) -> List<Column> {
   })
 }
 
-pub fn Word.count(self, column: Column) -> Int { @columns().count(it => it == column) }
+pub fn Word.count(self, column: Column) -> Int {
+  claim result == @letters.count(it => it.left == column) + @letters.count(it => it.right == column)
+
+  proof count_by_halves(@letters, @columns(), column)
+  @columns().count(it => it == column)
+}
 
 // Whether this word can be spelled from the other's columns, using each at most once.
 pub fn Word.fits_in(self, other: Word) -> Bool {
@@ -42,4 +49,14 @@ pub fn Word.is_twin_of(self, other: Word) -> Bool {
   claim result == (self != other and every column: Column { @count(column) == other.count(column) })
 
   self != other and @fits_in(other) and other.fits_in(self)
+}
+
+// A word that fits is no longer, and if it's another word of the same length, it's a twin.
+pub proof fn twin_exactly_when_as_long(word: Word, start: Word) {
+  require word.fits_in(start)
+  claim word.letters.size <= start.letters.size
+  claim word.is_twin_of(start) == (word != start and word.letters.size == start.letters.size)
+
+  counts_add_up(word.columns())
+  counts_add_up(start.columns())
 }
