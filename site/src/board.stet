@@ -283,7 +283,7 @@ pub proof fn word_fits_in_start(board: Board, start: Word, made: Word) {
     uses_all_when_as_long(board, cell, made)
   }
 
-  if made.fits_in(start) returns true { twin_exactly_when_as_long(made, start) }
+  twin_exactly_when_as_long(made, start)
 }
 
 // Which half of its cell a slot is, or which half of its letter a piece was.

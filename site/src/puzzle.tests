@@ -14,6 +14,14 @@ test "the answers are grouped as twins, by length, and as bonus words" {
   expect puzzle.judge(spelled("idea")) is none
 }
 
+test "the headings go from the hardest down, skip the empty ones, and leave out no answer" {
+  list = dictionary.entries_in("cab", is_rare: true)
+    + dictionary.entries_in("a ahead bad beach")
+    + [Entry { word: spelled("") }]
+  expect Puzzle(spelled("beach"), list).groups()
+    == [:twins, :shorter(3), :shorter(1), :shorter(0), :bonus]
+}
+
 test "a word can't start a puzzle unless it's listed and has a listed twin" {
   list = dictionary.entries_in("and hand hand hat")
   expect Puzzle(spelled("hand"), list) fails :has_no_twin

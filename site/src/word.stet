@@ -53,9 +53,10 @@ pub fn Word.is_twin_of(self, other: Word) -> Bool {
 
 // A word that fits is no longer, and if it's another word of the same length, it's a twin.
 pub proof fn twin_exactly_when_as_long(word: Word, start: Word) {
-  require word.fits_in(start)
-  claim word.letters.size <= start.letters.size
-  claim word.is_twin_of(start) == (word != start and word.letters.size == start.letters.size)
+  claim if word.fits_in(start) {
+    word.letters.size <= start.letters.size
+      and word.is_twin_of(start) == (word != start and word.letters.size == start.letters.size)
+  }
 
   counts_add_up(word.columns())
   counts_add_up(start.columns())
