@@ -63,6 +63,19 @@ test "words found in two tabs are all there after a reload" {
   expect found(first) == ["BED", "HAG"] and found(second) == ["BED", "HAG"]
 }
 
+test "an earlier visit's save is read, and only its answers are counted" {
+  tab = open_tab("/")
+  tab.store(
+    :local,
+    "half-a-braille-letter",
+    `{"records":{"hand":{"found":["bed","bed","zoo","né",""],"letters_hinted":{"bend":99}}}}`,
+  )
+  tab.reload()
+  expect found(tab) == ["BED"] and tab.texts(css(".count")) == ["0 of 4", "1 of 29", "0 of 10"]
+  expect tab.count(css(".hint .glyph")) == 4
+  expect tab.is_visible("Use all 8 columns at once. One twin solves the puzzle.")
+}
+
 test "the game goes on if what was saved can't be read" {
   tab = open_tab("/")
   tab.store(:local, "half-a-braille-letter", "[oops")

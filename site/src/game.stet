@@ -87,7 +87,7 @@ fn read_board() {
   var is_new = false
   if @board.word() is some(word) and @puzzle.judge(word) is not none {
     is_new = not @record.has_found(word)
-    @saved.change(progress => progress.edit_record(start).add(word))
+    @saved.change(progress => progress.add_found(start, word))
   }
 
   @remark = commentary.on_board(@board, @puzzle, is_new)

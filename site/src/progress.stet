@@ -1,6 +1,6 @@
 // What the player has found, in the form that's saved in the browser.
 import json { Json }
-import ./word { Word }
+import ./word { Word, has_own_text, reads_back }
 
 // Words are saved as text, so that they keep their meaning if the word list changes.
 pub data Record { found: List<Text> = [], letters_hinted: Map<Text, Size> = Map() }
@@ -19,12 +19,38 @@ pub fn Progress.edit_record(edit self, start: Word) -> edit Record {
 }
 
 pub fn Progress.has_solved(self, start: Word) -> Bool {
+  claim result == any text in @record_for(start).found {
+    Word.read(text) is some(word) and word.is_twin_of(start)
+  }
+
   @record_for(start).found.any(text => Word.read(text) is some(found) and found.is_twin_of(start))
+}
+
+pub fn Progress.add_found(edit self, start: Word, word: Word) {
+  claim @record_for(start).has_found(word)
+
+  // Only a twin solves a puzzle, and nothing that's found later unsolves it.
+  claim @has_solved(start) == ((old self).has_solved(start) or word.is_twin_of(start))
+  claim every other: Word {
+    other == start or @record_for(other) == (old self).record_for(other)
+  }
+
+  proof reads_back(word)
+  proof has_own_text(start)
+  @edit_record(start).add(word)
 }
 
 pub fn Record.has_found(self, word: Word) -> Bool { @found.has(word.text()) }
 
 pub fn Record.add(edit self, word: Word) {
+  claim every other: Word {
+    @has_found(other) == (other == word or (old self).has_found(other))
+  }
+
+  claim @found == if (old self).has_found(word) { old @found } else { old @found + [word.text()] }
+  claim identical(@letters_hinted, old @letters_hinted)
+
+  proof has_own_text(word)
   if not @has_found(word) { @found.push(word.text()) }
 }
 

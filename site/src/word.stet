@@ -5,14 +5,38 @@ part proofs/word
 
 pub data Word { letters: List<Letter> }
 
+spec fn is_spelling_of(letters: [Letter], text: [u8]) -> Bool {
+  text.size == letters.size and every i, letter in letters { text[i] == 'a' + Int(letter) }
+}
+
 // Returns none if the text has anything but the letters A to Z, in either case.
 pub fn Word.read(text: Str) -> Word? {
+  claim (result is not none) == every byte in text.bytes { byte is 'a'..='z' | 'A'..='Z' }
+  claim if result is some(word) { is_spelling_of(word.letters, text.lower_ascii()) }
+
+  lower = text.lower_ascii()
   var letters = List<Letter>()
-  for character in text.lower_ascii().chars { letters.push(try Letter.from_name("{character}")) }
+  for done, byte in lower.bytes {
+    invariant is_spelling_of(letters, lower.bytes[..done])
+
+    letters.push(try Letter.all.get(Int(byte) - 'a'))
+  }
+
   Word { letters }
 }
 
-pub fn Word.text(self) -> Text { @letters.map(letter => letter.name).join("") }
+pub fn Word.text(self) -> Text {
+  claim is_spelling_of(@letters, result)
+
+  @letters.map(letter => letter.name).join("")
+}
+
+// Words are saved as text, so the text has to give the same word again.
+pub proof fn reads_back(word: Word) { claim Word.read(word.text()) == word }
+
+pub proof fn has_own_text(word: Word) {
+  claim every other: Word { (other.text() == word.text()) == (other == word) }
+}
 
 pub fn Word.capitals(self) -> Text { @text().upper_ascii() }
 
