@@ -61,12 +61,19 @@ pub data Hint { word: Word, shown: Size } where shown <= word.letters.size
 pub fn Record.hint_among(self, words: [Word]) -> Hint? {
   claim (result is none) == every word in words { @has_found(word) }
   claim if result is some(hint) { words.has(hint.word) and not @has_found(hint.word) }
+  claim result?.word == words.first_where(word => not @has_found(word))
 
   hidden = try words.first_where(word => not @has_found(word))
   Hint { word: hidden, shown: min(@letters_hinted.get(hidden.text()) else 0, hidden.letters.size) }
 }
 
 pub fn Record.extend_hint(edit self, words: [Word]) {
+  claim @found == old @found
+  claim if (old self).hint_among(words) is some(earlier) {
+    @hint_among(words) is some(later) and later.word == earlier.word
+      and later.shown == min(earlier.shown + 1, earlier.word.letters.size)
+  } else { identical(self, old self) }
+
   hint = @hint_among(words) else return
   @letters_hinted[hint.word.text()] = min(hint.shown + 1, hint.word.letters.size)
 }

@@ -17,6 +17,12 @@ fn all_starts() -> List<Word> { Level.all.flat_map(level => level.starts()) }
 
 // Goes on along the shelf, and round to its beginning. Returns none if all the others are solved.
 pub fn next_unsolved(current: Word, progress: Progress) -> Word? {
+  claim (result is none)
+    == every start in all_starts() { start == current or progress.has_solved(start) }
+  claim if result is some(next) {
+    all_starts().has(next) and next != current and not progress.has_solved(next)
+  }
+
   starts = all_starts()
   place = starts.find(current) else 0
   (starts[place..] + starts[..place]).first_where(

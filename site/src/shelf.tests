@@ -1,5 +1,6 @@
 import ./dictionary
 import ./helpers { spelled }
+import ./puzzle { Puzzle }
 
 test "every word on the shelf is listed, and has an everyday twin with other letters" {
   list = dictionary.load().filter(entry => not entry.is_rare).map(entry => entry.word)
@@ -21,4 +22,15 @@ test "the next word skips those that are solved, and goes round" {
   expect next_unsolved(spelled("hand"), played) == spelled("calm")
   expect next_unsolved(spelled("voyage"), played) == spelled("bet")
   expect next_unsolved(spelled("zebra"), played) == spelled("bet")
+}
+
+test "there's no next word once all the others are solved" {
+  list = dictionary.load()
+  var played = Progress {}
+  for start in all_starts()[1..] {
+    played.add_found(start, Puzzle(start, list).words_in(:twins)[0])
+  }
+
+  expect next_unsolved(spelled("hand"), played) == spelled("bet")
+  expect next_unsolved(spelled("bet"), played) is none
 }
