@@ -13,6 +13,9 @@ pub table Column | has_top: Bool | has_middle: Bool | has_bottom: Bool | label: 
   full           | true          | true             | true             | "top, middle and bottom dots"
 }
 
+// Columns are compared by name, so no two names may have the same dots.
+claim every one: Column { every other: Column { (one.rows() == other.rows()) == (one == other) } }
+
 pub table Side | first_dot: Int {
   left         | 1
   right        | 4
@@ -49,11 +52,28 @@ pub table Letter | left: Column   | right: Column {
   z              | :top_bottom    | :middle_bottom
 }
 
+// Dots 1, 2 and 3 run down the left of a cell, and 4, 5 and 6 down the right.
+spec fn has_dot(column: Column, side: Side, dot: Int) -> Bool {
+  match (side, dot) {
+    (:left, 1) | (:right, 4) => column.has_top
+    (:left, 2) | (:right, 5) => column.has_middle
+    (:left, 3) | (:right, 6) => column.has_bottom
+    else => false
+  }
+}
+
 // Whether each dot is raised, from the top down.
-pub fn Column.rows(self) -> List<Bool> { [@has_top, @has_middle, @has_bottom] }
+pub fn Column.rows(self) -> List<Bool> {
+  claim result.size == 3 and every row, is_up in result { is_up == has_dot(self, :left, row + 1) }
+
+  [@has_top, @has_middle, @has_bottom]
+}
 
 // The numbers that the raised dots have when the column is on this side of a cell.
 pub fn Column.dots(self, side: Side) -> List<Int> {
+  claim every dot: Int { result.has(dot) == has_dot(self, side, dot) }
+  claim every i in 1..result.size { result[i - 1] < result[i] }
+
   var dots = List<Int>()
   for row, is_raised in @rows() {
     if is_raised { dots.push(side.first_dot + row) }
@@ -62,7 +82,12 @@ pub fn Column.dots(self, side: Side) -> List<Int> {
   dots
 }
 
-pub fn Cell.dots(self) -> List<Int> { @left.dots(:left) + @right.dots(:right) }
+pub fn Cell.dots(self) -> List<Int> {
+  claim every dot: Int { result.has(dot) == (has_dot(@left, :left, dot) or has_dot(@right, :right, dot)) }
+  claim every i in 1..result.size { result[i - 1] < result[i] }
+
+  @left.dots(:left) + @right.dots(:right)
+}
 
 pub fn Letter.cell(self) -> Cell { Cell { left: @left, right: @right } }
 
@@ -105,4 +130,8 @@ spec fn is_half_of(column: Column, letter: Letter, first_dot: Int) -> Bool {
 
 claim every letter: Letter {
   is_half_of(letter.left, letter, 1) and is_half_of(letter.right, letter, 4)
+}
+
+pub proof fn is_numbered_as_in_braille(letter: Letter, dot: Int) {
+  claim letter.cell().dots().has(dot) == is_raised(letter, dot)
 }

@@ -1,5 +1,5 @@
-import test_tabs { css, open_tab }
-import ./helpers { click_pieces, found, made, type_letters }
+import test_tabs { css, open_tab, wait }
+import ./helpers { click_pieces, found, made, press_keys, tooltip, type_letters }
 
 with test_tabs
 
@@ -37,6 +37,44 @@ test "a column keeps its rows when it changes sides, and its dots are renumbered
   expect tab.is_visible("Cell 1, right: top and middle dots (dots 4-5)")
   expect tab.texts(css(".placed.right text")) == ["4", "5"]
   expect [20, 50, 80].map(y => tab.count(css(".placed .raised[cy='{y}']"))) == [1, 1, 0]
+}
+
+// SUBTLE has all eight kinds of column. Here is each of its columns as it's cut, and then on the
+// other side of a cell.
+const subtle: List<(Text, Text, Text)> = [
+  ("middle and bottom dots", "dots 2-3", "dots 5-6"),
+  ("top dot", "dot 4", "dot 1"),
+  ("top and bottom dots", "dots 1-3", "dots 4-6"),
+  ("bottom dot", "dot 6", "dot 3"),
+  ("top and middle dots", "dots 1-2", "dots 4-5"),
+  ("blank, no dots", "", ""),
+  ("middle and bottom dots", "dots 2-3", "dots 5-6"),
+  ("top and middle dots", "dots 4-5", "dots 1-2"),
+  ("top, middle and bottom dots", "dots 1-2-3", "dots 4-5-6"),
+  ("blank, no dots", "", ""),
+  ("top dot", "dot 1", "dot 4"),
+  ("middle dot", "dot 5", "dot 2"),
+]
+
+fn described(positions: Str, numbers: Str) -> Text {
+  if numbers.is_empty() { positions } else { "{positions} ({numbers})" }
+}
+
+test "each kind of column has its dot positions in its label and its tooltip, in both rows" {
+  tab = open_tab("/?word=subtle")
+  click_pieces(tab, [1, 0, 3, 2, 5, 4, 7, 6, 9, 8, 11, 10])
+  tab.press("home")
+  for piece, (positions, as_cut, moved) in subtle {
+    (above, below) = (described(positions, as_cut), described(positions, moved))
+    wait(400ms)
+    expect tab.name_of(css(":focus")) == "Column {piece + 1}: {above}" and tooltip(tab) == above
+    (across, back) = if piece % 2 == 0 { ("right", "left") } else { ("left", "right") }
+    press_keys(tab, "down {across}")
+    wait(400ms)
+    expect tab.name_of(css(":focus")) == "Cell {piece / 2 + 1}, {across}: {below}"
+    expect tooltip(tab) == below
+    press_keys(tab, "{back} up right")
+  }
 }
 
 test "a piece is drawn over its slot, with a thread from where it was cut" {
