@@ -1,5 +1,7 @@
-import test_tabs { css, open_tab, wait }
-import ./helpers { click_pieces, found, made, press_keys, tooltip, type_letters }
+import test_tabs { BrowserTab, css, open_tab, wait }
+import ./helpers {
+  click_pieces, found, made, press_keys, remark, starting_word, tooltip, type_letters,
+}
 
 with test_tabs
 
@@ -118,4 +120,99 @@ test "there are keys for a hint and for choosing a word" {
   expect tab.is_visible("Hint: a twin begins with dots 1-2.")
   tab.press("/")
   expect tab.is_visible("Your own word")
+}
+
+// Goes to a control as a person without a pointer has to, so it fails if Tab skips that control.
+fn tab_to(tab: BrowserTab, label: Str) {
+  for _ in 0..60 {
+    if tab.is_focused(label) { break }
+    tab.press("tab")
+  }
+
+  expect tab.is_focused(label)
+}
+
+fn use_by_key(tab: BrowserTab, label: Str, key: Str) {
+  tab_to(tab, label)
+  tab.press(key)
+}
+
+test "keys alone swap a cell's halves, and the focus stays to swap them back" {
+  (tab, key) = (open_tab("/"), each("space", "enter"))
+  type_letters(tab, "den")
+  use_by_key(tab, "Swap the halves of cell 2", key)
+  expect made(tab) == "DIN" and found(tab) == ["DEN", "DIN"]
+  tab.press(key)
+  expect made(tab) == "DEN"
+}
+
+test "keys alone pick from the shelf, and play goes on" {
+  (tab, key) = (open_tab("/"), each("space", "enter"))
+  press_keys(tab, "right space /")
+  use_by_key(tab, "VOYAGE", key)
+  expect starting_word(tab) == "VOYAGE" and made(tab) == "" and tab.count(css("dialog")) == 0
+  press_keys(tab, "right space right space o")
+  expect made(tab) == "VO"
+}
+
+test "keys alone cut a word of your own, or a surprise" {
+  tab = open_tab("/")
+  use_by_key(tab, "Choose a word", "enter")
+  tab_to(tab, "Your own word")
+  press_keys(tab, "l i m e enter")
+  expect starting_word(tab) == "LIME" and made(tab) == "" and tab.is_focused("Choose a word")
+  tab.press("space")
+  use_by_key(tab, "Surprise me", "enter")
+  expect starting_word(tab) != "LIME" and tab.count(css("dialog")) == 0
+}
+
+test "keys alone ask for a shorter word's hint, and a bonus word's" {
+  (tab, key) = (open_tab("/"), each("space", "enter"))
+  use_by_key(tab, "Hint for a 3-letter word", key)
+  expect remark(tab) == "Hint: a 3-letter word begins with dot 1."
+  tab.press(key)
+  expect remark(tab) == "Hint: a 3-letter word begins with dot 1, then dots 1-2-4-5."  // AGE
+  use_by_key(tab, "Hint for a bonus word", key)
+  expect remark(tab) == "Hint: a bonus word begins with dot 1."
+  expect [1, 2, 3].map(nth => tab.count(css(".tally:nth-of-type({nth}) .hint .glyph"))) == [0, 2, 1]
+}
+
+test "keys alone go to the next puzzle, and play goes on" {
+  (tab, key) = (open_tab("/"), each("space", "enter"))
+  type_letters(tab, "bend")
+  use_by_key(tab, "Next puzzle", key)
+  expect starting_word(tab) == "IDEA" and made(tab) == "" and tab.is_focused(css("#board"))
+  type_letters(tab, "each")
+  expect remark(tab) == "EACH uses every column of IDEA. It’s a twin!"
+}
+
+test "keys alone work the chart, Erase, Clear and the help" {
+  (tab, key) = (open_tab("/"), each("space", "enter"))
+  tab_to(tab, "A, dot 1")
+  press_keys(tab, "right {key} right right right {key} left {key}")
+  expect made(tab) == "BED"
+  press_keys(tab, "shift+tab shift+tab {key}")
+  expect made(tab) == "BE" and tab.is_focused("Erase")
+  use_by_key(tab, "Clear", key)
+  expect made(tab) == ""
+  use_by_key(tab, "How to play", key)
+  expect tab.count(css("dialog")) == 1
+  use_by_key(tab, "Close", key)
+  expect tab.count(css("dialog")) == 0 and tab.is_focused("How to play")
+}
+
+// This names no control, so it covers one that's added later.
+test "Tab and the arrows reach every control on the page" {
+  tab = open_tab("/")
+  type_letters(tab, "bend")
+  var reached = Set<Text>()
+  for _ in 0..40 {
+    tab.press("tab")
+    while tab.count(css(":focus")) == 1 and not reached.has(tab.name_of(css(":focus"))) {
+      reached.add(tab.name_of(css(":focus")))
+      if tab.count(css("[role=toolbar] :focus")) == 1 { tab.press("right") }
+    }
+  }
+
+  expect reached.size == tab.count(css("button, input, select, a, [role=button]"))
 }
