@@ -4,10 +4,18 @@ import widgets/floating
 import widgets/toasts
 import widgets/tooltips
 import ./alphabet { Alphabet }
+import ./board { Board }
 import ./dialogs { Dialogs }
 import ./findings { Findings }
 import ./keys
 import ./play_area { PlayArea }
+import ./progress { Progress }
+import ./puzzle { Puzzle }
+
+// Whatever a handler does, it saves a find only if the board spelled it and the puzzle accepted it.
+claim before Progress.add_found(_, _, word) {
+  Board.word returned some(word) and Puzzle.judge(word: word) returned some(_)
+}
 
 view Page() {
   <div class="page" on.keydown={keys.press(event)}>

@@ -14,7 +14,9 @@ pub table Column | has_top: Bool | has_middle: Bool | has_bottom: Bool | label: 
 }
 
 // Columns are compared by name, so no two names may have the same dots.
-claim every one: Column { every other: Column { (one.rows() == other.rows()) == (one == other) } }
+claim every one: Column {
+  every other: Column { (one.rows() == other.rows()) == (one == other) }
+}
 
 pub table Side | first_dot: Int {
   left         | 1
@@ -83,7 +85,10 @@ pub fn Column.dots(self, side: Side) -> List<Int> {
 }
 
 pub fn Cell.dots(self) -> List<Int> {
-  claim every dot: Int { result.has(dot) == (has_dot(@left, :left, dot) or has_dot(@right, :right, dot)) }
+  claim every dot: Int {
+    result.has(dot) == (has_dot(@left, :left, dot) or has_dot(@right, :right, dot))
+  }
+
   claim every i in 1..result.size { result[i - 1] < result[i] }
 
   @left.dots(:left) + @right.dots(:right)

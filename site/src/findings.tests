@@ -1,5 +1,5 @@
 import test_tabs { css, open_tab }
-import ./helpers { click_pieces, dots_drawn, found, remark, type_letters }
+import ./helpers { click_pieces, dots_drawn, found, press_keys, remark, type_letters }
 
 with test_tabs
 
@@ -37,6 +37,20 @@ test "a word that's spelled twice counts once" {
   click_pieces(tab, [6, 5])
   expect remark(tab) == "You’ve already found BED."
   expect found(tab) == ["BED"]
+}
+
+test "a word counts when taking columns away leaves it alone on the board" {
+  tab = open_tab("/")
+  press_keys(tab, "h a n d right space")
+  expect found(tab).is_empty()
+  press_keys(tab, "right space")
+  expect found(tab) == ["AND"]
+
+  press_keys(tab, "escape f o g a")
+  tab.click("Swap the halves of cell 1")
+  expect found(tab) == ["AND", "FOG"]
+  tab.press("backspace")
+  expect found(tab) == ["AND", "DOG", "FOG"]
 }
 
 test "the page says why the board doesn't count as a word" {

@@ -24,6 +24,9 @@ pub live record = @saved.value.record_for(@puzzle.start)
 pub live is_solved = @saved.value.has_solved(@puzzle.start)
 pub live history = @saved.value
 
+// What's proved of a board and its starting word holds in the game only while these two agree.
+tested claim @board.pieces == @puzzle.start.columns()
+
 fn puzzle_for(text: Str) -> Puzzle {
   Puzzle(Word.read(text.trim()) else fail Refusal.not_listed, @word_list)
 }

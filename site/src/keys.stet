@@ -7,7 +7,8 @@ import ./game
 
 pub type Shortcut = erase | clear | hint | choose
 
-pub const commands = [
+// As a constant, this would stop the proof of app.stet's claim, which can't work out a `Keys`.
+pub live commands = [
   shortcuts.Command { id: Shortcut.erase, label: "Erase the last letter", keys: "backspace" },
   shortcuts.Command { id: Shortcut.clear, label: "Clear the board", keys: "escape" },
   shortcuts.Command { id: Shortcut.hint, label: "Get a hint for a twin", keys: "?" },
@@ -17,7 +18,7 @@ pub const commands = [
 var listener = shortcuts.Listener()
 
 pub fn press(event: KeyEvent) {
-  if @listener.press(event, commands) is some(shortcut) {
+  if @listener.press(event, @commands) is some(shortcut) {
     run(shortcut)
   } else if letter_typed(event) is some(letter) {
     event.prevent_default()

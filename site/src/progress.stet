@@ -42,7 +42,7 @@ pub fn Progress.add_found(edit self, start: Word, word: Word) {
 
 pub fn Record.has_found(self, word: Word) -> Bool { @found.has(word.text()) }
 
-pub fn Record.add(edit self, word: Word) {
+fn Record.add(edit self, word: Word) {
   claim every other: Word {
     @has_found(other) == (other == word or (old self).has_found(other))
   }
@@ -70,9 +70,12 @@ pub fn Record.hint_among(self, words: [Word]) -> Hint? {
 pub fn Record.extend_hint(edit self, words: [Word]) {
   claim @found == old @found
   claim if (old self).hint_among(words) is some(earlier) {
-    @hint_among(words) is some(later) and later.word == earlier.word
+    @hint_among(words) is some(later)
+      and later.word == earlier.word
       and later.shown == min(earlier.shown + 1, earlier.word.letters.size)
-  } else { identical(self, old self) }
+  } else {
+    identical(self, old self)
+  }
 
   hint = @hint_among(words) else return
   @letters_hinted[hint.word.text()] = min(hint.shown + 1, hint.word.letters.size)

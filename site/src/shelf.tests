@@ -17,8 +17,8 @@ test "every word on the shelf is listed, and has an everyday twin with other let
 
 test "the next word skips those that are solved, and goes round" {
   var played = Progress {}
-  played.edit_record(spelled("idea")).add(spelled("each"))
-  played.edit_record(spelled("calm")).add(spelled("cap"))
+  played.add_found(spelled("idea"), spelled("each"))
+  played.add_found(spelled("calm"), spelled("cap"))
   expect next_unsolved(spelled("hand"), played) == spelled("calm")
   expect next_unsolved(spelled("voyage"), played) == spelled("bet")
   expect next_unsolved(spelled("zebra"), played) == spelled("bet")
