@@ -1,6 +1,6 @@
 // What the player has found, in the form that's saved in the browser.
 import json { Json }
-import ./word { Word, has_own_text, reads_back }
+import ./word { Word, reads_back }
 
 // Words are saved as text, so that they keep their meaning if the word list changes.
 pub data Record { found: List<Text> = [], letters_hinted: Map<Text, Size> = Map() }
@@ -36,7 +36,6 @@ pub fn Progress.add_found(edit self, start: Word, word: Word) {
   }
 
   proof reads_back(word)
-  proof has_own_text(start)
   @edit_record(start).add(word)
 }
 
@@ -50,7 +49,6 @@ fn Record.add(edit self, word: Word) {
   claim @found == if (old self).has_found(word) { old @found } else { old @found + [word.text()] }
   claim identical(@letters_hinted, old @letters_hinted)
 
-  proof has_own_text(word)
   if not @has_found(word) { @found.push(word.text()) }
 }
 

@@ -14,14 +14,8 @@ pub fn Word.read(text: Str) -> Word? {
   claim (result is not none) == every byte in text.bytes { byte is 'a'..='z' | 'A'..='Z' }
   claim if result is some(word) { is_spelling_of(word.letters, text.lower_ascii()) }
 
-  lower = text.lower_ascii()
   var letters = List<Letter>()
-  for done, byte in lower.bytes {
-    invariant is_spelling_of(letters, lower.bytes[..done])
-
-    letters.push(try Letter.all.get(Int(byte) - 'a'))
-  }
-
+  for byte in text.lower_ascii().bytes { letters.push(try Letter.all.get(Int(byte) - 'a')) }
   Word { letters }
 }
 
@@ -33,10 +27,6 @@ pub fn Word.text(self) -> Text {
 
 // Words are saved as text, so the text has to give the same word again.
 pub proof fn reads_back(word: Word) { claim Word.read(word.text()) == word }
-
-pub proof fn has_own_text(word: Word) {
-  claim every other: Word { (other.text() == word.text()) == (other == word) }
-}
 
 pub fn Word.capitals(self) -> Text { @text().upper_ascii() }
 

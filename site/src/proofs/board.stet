@@ -23,16 +23,7 @@ proof fn uses_no_more(board: Board, first_cell: Int, word: Word, columns: [Colum
   claim is_within(columns, board.pieces)
 
   used = pieces_used(board, first_cell, word)
-  prove every i in 0..used.size {
-    0 <= used[i] < board.pieces.size and board.pieces[used[i]] == columns[i]
-  } by {
-    letter = word.letters[i / 2]
-    prove columns[2 * (i / 2)] == letter.left and columns[2 * (i / 2) + 1] == letter.right
-    prove board.column_in(2 * (first_cell + i / 2)) == letter.left
-    prove board.column_in(2 * (first_cell + i / 2) + 1) == letter.right
-  }
 
-  prove used.all_distinct(place => place)
   prove every column: Column {
     columns.count(it => it == column) <= board.pieces.count(it => it == column)
   } by {
