@@ -1,5 +1,9 @@
+import json
 import test_tabs { BrowserTab, css, open_tab }
-import ./helpers { found, made, starting_word, type_letters }
+import ./dictionary
+import ./helpers { found, made, spelled, starting_word, type_letters }
+import ./progress { Progress }
+import ./puzzle { Puzzle }
 
 with test_tabs
 
@@ -70,4 +74,30 @@ test "a surprise is a different word" {
   tab.click("Surprise me")
   expect starting_word(tab) != "HAND"
   expect tab.address() == "/?word={starting_word(tab).lower_ascii()}"
+}
+
+test "every surprise is an everyday word that has a twin" {
+  (tab, list) = (open_tab("/"), dictionary.load())
+  for _ in 0..12 {
+    tab.press("/")
+    tab.click("Surprise me")
+    start = spelled(starting_word(tab))
+    expect list.any(entry => entry.word == start and not entry.is_rare)
+    expect list.any(entry => entry.word.is_twin_of(start))
+  }
+}
+
+test "there's still a next puzzle once the whole shelf is solved" {
+  list = dictionary.load()
+  starts = Level.all.flat_map(level => level.starts())
+  var played = Progress {}
+  for start in starts {
+    played.add_found(start, Puzzle(start, list).words_in(:twins)[0])
+  }
+
+  tab = open_tab("/")
+  tab.store(:local, "half-a-braille-letter", json.encode(played))
+  tab.reload()
+  tab.click("Next puzzle")
+  expect not starts.has(spelled(starting_word(tab)))
 }

@@ -80,7 +80,24 @@ test "the browser's own shortcuts write nothing" {
   tab = open_tab("/")
   tab.press("ctrl+f")
   tab.press("alt+d")
+  tab.press("meta+c")
   expect made(tab) == ""
+}
+
+test "an arrow with Ctrl, Alt or Meta is left to the browser" {
+  tab = open_tab("/")
+  press_keys(tab, "right right ctrl+right alt+right meta+right")
+  expect tab.is_focused(css("#piece-1"))
+}
+
+test "a letter that's held down is written once" {
+  tab = open_tab("/")
+  tab.key_down("d")
+  tab.key_repeat("d")
+  tab.key_up("d")
+  expect made(tab) == "D"
+  tab.press("d")
+  expect made(tab) == "DD"
 }
 
 test "a twin can be made with the arrows and Space alone" {

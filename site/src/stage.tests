@@ -77,6 +77,38 @@ test "each kind of column has its dot positions in its label and its tooltip, in
   }
 }
 
+test "each kind of column is drawn the same way up, wherever it is" {
+  tab = open_tab("/?word=subtle")
+  for state in ["waiting", "placed", "trace"] {
+    if state == "placed" { click_pieces(tab, [1, 0, 3, 2, 5, 4, 7, 6, 9, 8, 11, 10]) }
+    for piece, (positions, as_cut, moved) in subtle {
+      side = if (piece % 2 == 0) == (state == "placed") { "right" } else { "left" }
+      drawn = ".piece.{state}.tint-{piece / 2}.{side}"
+      expect tab.count(css("{drawn} circle")) == 3
+      expect [20, 50, 80].map(y => tab.count(css("{drawn} .raised[cy='{y}']")) == 1)
+        == ["top", "middle", "bottom"].map(row => positions.contains(row))
+      numbers: Str = match state {
+        "waiting" => as_cut
+        "placed" => moved
+        else => ""  // A trace shows no numbers.
+      }
+
+      expect tab.texts(css("{drawn} text")).join("-") == (numbers.cut(' ').1 else "")
+    }
+  }
+}
+
+test "the next gap is marked, and a screen reader is told of empty slots and of each move" {
+  tab = open_tab("/?word=bet")
+  press_keys(tab, "b e right space")
+  expect tab.name_of(css(".place.next")) == "Cell 1, left: empty"
+  expect [0, 1, 2, 3, 4, 5].filter(
+    slot => tab.attribute(css("#slot-{slot}"), "aria-disabled") == "true"
+  ) == [0, 4, 5]
+  expect tab.texts(css("#board [role=status]"))
+    == ["Cell 1 has half a letter. Choose its other half."]
+}
+
 test "a piece is drawn over its slot, with a thread from where it was cut" {
   tab = open_tab("/")
   tab.set_reduced_motion(true)
