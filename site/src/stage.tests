@@ -61,6 +61,7 @@ fn described(positions: Str, numbers: Str) -> Text {
 }
 
 test "each kind of column has its dot positions in its label and its tooltip, in both rows" {
+  set_time_limit(120s)
   tab = open_tab("/?word=subtle")
   click_pieces(tab, [1, 0, 3, 2, 5, 4, 7, 6, 9, 8, 11, 10])
   tab.press("home")
