@@ -6,8 +6,9 @@ with test_tabs
 // A browser that's killed can undo a minute of saves to :local, which here is all of them.
 fn crash_and_reopen(tab: BrowserTab) -> BrowserTab {
   for key in tab.stored_keys(:local) { tab.store(:local, key, none, is_heard: false) }
+  address = tab.address()
   tab.close()
-  open_tab("/")
+  open_tab(address)
 }
 
 test "a puzzle that was just solved is still solved after the browser crashes" {
@@ -15,4 +16,55 @@ test "a puzzle that was just solved is still solved after the browser crashes" {
   type_letters(tab, "bind")
   reopened = crash_and_reopen(tab)
   expect found(reopened) == ["BIND", "BIN"] and reopened.is_visible("Next puzzle")
+}
+
+// No shorter word is found on the way to these, and neither twin is the one that's hinted at.
+table Start | short_word: Text | twin: Text {
+  hand      | "BED"            | "GOAD"
+  idea      | "BEE"            | "EACH"
+}
+
+type Step = find_short_word | find_twin | hint | visit(Start) | reload | switch_tabs | crash
+type Steps = List<Step> where it.size <= 8
+data Earned { words: Set<Text> = Set(), hints: Int = 0 }
+
+test "whatever two tabs do, each shows just the finds and hints of its puzzle" (steps: Steps) {
+  set_time_limit(120s)
+  var tabs = [open_tab("/?word=hand"), open_tab("/?word=hand")], starts = [Start.hand, :hand]
+  var model = [Earned {}, Earned {}]
+  for step in steps + [:crash] {
+    (tab, start) = (tabs[0], starts[0])
+    match step {
+      :find_short_word | :find_twin => {
+        word = if step == :find_twin { start.twin } else { start.short_word }
+        type_letters(tab, word)
+        tab.press("enter")
+        model[Int(start)].words.add(word)
+      }
+      :hint => {
+        tab.press("?")
+        model[Int(start)].hints += 1
+      }
+      :visit(next) => {
+        tab.visit("/?word={next.name}")
+        starts[0] = next
+      }
+      :reload => tab.reload()
+      :switch_tabs => {
+        tabs.reverse()
+        starts.reverse()
+      }
+      :crash => {
+        tabs[1].close()
+        tabs = [crash_and_reopen(tab), open_tab("/?word={starts[1].name}")]
+      }
+    }
+
+    for i, shown in tabs {
+      earned = model[Int(starts[i])]
+      expect Set.of(found(shown)) == earned.words
+      expect shown.count(css(".hint .glyph")) == min(earned.hints, 4)
+      expect shown.is_visible("Next puzzle") == earned.words.has(starts[i].twin)
+    }
+  }
 }
