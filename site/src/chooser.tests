@@ -96,7 +96,7 @@ test "there's still a next puzzle once the whole shelf is solved" {
   }
 
   tab = open_tab("/")
-  tab.store(:local, "half-a-braille-letter", json.encode(played))
+  tab.store(:unsent, "half-a-braille-letter", json.encode(played))
   tab.reload()
   tab.click("Next puzzle")
   expect not starts.has(spelled(starting_word(tab)))

@@ -80,7 +80,7 @@ test "words found in two tabs are all there after a reload" {
 test "an earlier visit's save is read, and only its answers are counted" {
   tab = open_tab("/")
   tab.store(
-    :local,
+    :unsent,
     "half-a-braille-letter",
     `{"records":{"hand":{"found":["bed","bed","zoo","né",""],"letters_hinted":{"bend":99}}}}`,
   )
@@ -92,7 +92,7 @@ test "an earlier visit's save is read, and only its answers are counted" {
 
 test "the game goes on if what was saved can't be read" {
   tab = open_tab("/")
-  tab.store(:local, "half-a-braille-letter", "[oops")
+  tab.store(:unsent, "half-a-braille-letter", "[oops")
   tab.reload()
   click_pieces(tab, bed)
   expect found(tab) == ["BED"]

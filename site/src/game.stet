@@ -12,9 +12,13 @@ import ./shelf
 import ./word { Word }
 
 const first_word = "hand"
+const storage_key = "half-a-braille-letter"
 
 live word_list = dictionary.load()
-live saved = storage.slot("half-a-braille-letter", Progress {})
+
+// Unlike :local, :unsent outlasts a crash. It starts from whatever an earlier version saved.
+live saved_earlier = storage.slot(storage_key, Progress {})
+live saved = storage.slot(storage_key, @saved_earlier.value, area: :unsent)
 
 pub var puzzle = first_puzzle()
 pub var board = Board(@puzzle.start)

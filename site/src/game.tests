@@ -1,5 +1,5 @@
-import test_tabs { BrowserTab, css, open_tab }
-import ./helpers { found, type_letters }
+import test_tabs { BrowserTab, css, open_blank_tab, open_tab }
+import ./helpers { found, starting_word, type_letters }
 
 with test_tabs
 
@@ -16,6 +16,21 @@ test "a puzzle that was just solved is still solved after the browser crashes" {
   type_letters(tab, "bind")
   reopened = crash_and_reopen(tab)
   expect found(reopened) == ["BIND", "BIN"] and reopened.is_visible("Next puzzle")
+}
+
+test "what an earlier version saved is carried over, and then outlasts a crash too" {
+  tab = open_blank_tab()
+  tab.store(
+    :local,
+    "half-a-braille-letter",
+    `{"records":{"hand":{"found":["bed"]},"idea":{"letters_hinted":{"ache":2}}},"last_played":"idea"}`,
+  )
+  tab.visit("/")
+  expect starting_word(tab) == "IDEA"
+  type_letters(tab, "bee")
+  reopened = crash_and_reopen(tab)
+  expect found(reopened) == ["BEE"] and reopened.count(css(".hint .glyph")) == 2
+  expect found(open_tab("/?word=hand")) == ["BED"]
 }
 
 // No shorter word is found on the way to these, and neither twin is the one that's hinted at.
