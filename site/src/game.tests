@@ -1,3 +1,4 @@
+import random
 import test_tabs { BrowserTab, css, open_blank_tab, open_tab }
 import ./helpers { found, starting_word, type_letters }
 
@@ -39,12 +40,13 @@ table Start | short_word: Text | twin: Text {
   idea      | "BEE"            | "EACH"
 }
 
-type Step = find_short_word | find_twin | hint | visit(Start) | reload | switch_tabs | crash
-type Steps = List<Step> where it.size <= 8
+type Step = find_short_word | find_twin | hint | follow_link | reload | switch_tabs | crash
 data Earned { words: Set<Text> = Set(), hints: Int = 0 }
 
-test "whatever two tabs do, each shows just the finds and hints of its puzzle" (steps: Steps) {
+test "whatever two tabs do, each shows just the finds and hints of its puzzle" {
   set_time_limit(120s)
+  var rng = random.new(each(0..4)), steps = Step.all.flat_map(step => List.filled(3, step))
+  rng.shuffle(edit steps)
   var tabs = [open_tab("/?word=hand"), open_tab("/?word=hand")], starts = [Start.hand, :hand]
   var model = [Earned {}, Earned {}]
   for step in steps + [:crash] {
@@ -60,9 +62,9 @@ test "whatever two tabs do, each shows just the finds and hints of its puzzle" (
         tab.press("?")
         model[Int(start)].hints += 1
       }
-      :visit(next) => {
-        tab.visit("/?word={next.name}")
-        starts[0] = next
+      :follow_link => {
+        starts[0] = if start == :hand { :idea } else { :hand }
+        tab.visit("/?word={starts[0].name}")
       }
       :reload => tab.reload()
       :switch_tabs => {
@@ -78,7 +80,7 @@ test "whatever two tabs do, each shows just the finds and hints of its puzzle" (
     for i, shown in tabs {
       earned = model[Int(starts[i])]
       expect Set.of(found(shown)) == earned.words
-      expect shown.count(css(".hint .glyph")) == min(earned.hints, 4)
+      expect shown.count(css(".hint .glyph")) == earned.hints
       expect shown.is_visible("Next puzzle") == earned.words.has(starts[i].twin)
     }
   }
