@@ -100,6 +100,19 @@ test "a letter that's held down is written once" {
   expect made(tab) == "DD"
 }
 
+// A press that lasts long enough for the key to repeat.
+fn hold(tab: BrowserTab, key: Str) {
+  tab.key_down(key)
+  for _ in 0..3 { tab.key_repeat(key) }
+  tab.key_up(key)
+}
+
+test "a long press of the hint key shows one letter, and not the whole twin" {
+  tab = open_tab("/")
+  hold(tab, "?")
+  expect remark(tab) == "Hint: a twin begins with dots 1-2."
+}
+
 test "a twin can be made with the arrows and Space alone" {
   tab = open_tab("/")
   tab.focus(css("#piece-0"))
