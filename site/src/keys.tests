@@ -113,6 +113,19 @@ test "a long press of the hint key shows one letter, and not the whole twin" {
   expect remark(tab) == "Hint: a twin begins with dots 1-2."
 }
 
+// This tries the characters that do nothing too, so it covers a shortcut that's added later.
+test "a long press of a character does just what a brief one does" {
+  set_time_limit(120s)
+  characters = each("abcdefghijklm", "nopqrstuvwxyz", "0123456789", "!,.;:=-?/")
+  (brief, long) = (open_tab("/"), open_tab("/", browser: "other"))
+  for character in characters.chars {
+    brief.press("{character}")
+    hold(long, "{character}")
+    expect long.screen() == brief.screen()
+    for tab in [brief, long] { tab.press("escape") }
+  }
+}
+
 test "a twin can be made with the arrows and Space alone" {
   tab = open_tab("/")
   tab.focus(css("#piece-0"))
