@@ -19,7 +19,7 @@ var listener = shortcuts.Listener()
 
 pub fn press(event: KeyEvent) {
   if @listener.press(event, @commands) is some(shortcut) {
-    run(shortcut)
+    run(shortcut, event.repeat)
   } else if letter_typed(event) is some(letter) {
     event.prevent_default()
     game.write(letter)
@@ -32,11 +32,11 @@ pub fn press(event: KeyEvent) {
   }
 }
 
-fn run(shortcut: Shortcut) {
+fn run(shortcut: Shortcut, is_repeat: Bool) {
   match shortcut {
     :erase => game.erase()
     :clear => {}  // The rows have already heard it, through `Escape`.
-    :hint => game.ask_for_hint(:twins)
+    :hint => if not is_repeat { game.ask_for_hint(:twins) }  // A hint can't be taken back.
     :choose => dialogs.open(:chooser)
   }
 }
