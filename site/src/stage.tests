@@ -1,4 +1,4 @@
-import test_tabs { css, open_tab, wait }
+import test_tabs { css, open_tab, role, wait }
 import ./helpers { click_pieces, found, made, press_keys, tooltip, type_letters }
 
 with test_tabs
@@ -136,4 +136,14 @@ test "swapping the halves of a cell can find another word" {
   tab.click("Swap the halves of cell 2")
   tab.click("Swap the halves of cell 1")
   expect made(tab) == "FIN" and found(tab) == ["DEN", "DIN", "FIN"]
+}
+
+test "the swap button's tooltip leaves its cell's bottom dots in view" {
+  tab = open_tab("/?word=quiz")
+  tab.set_reduced_motion(true)
+  press_keys(tab, "u tab tab tab")
+  wait(1s)
+  expect tooltip(tab) == "Swap halves"
+  tip = tab.bounding_box(role(:tooltip))
+  expect tab.bounding_boxes(css(".placed .raised[cy='80']")).count(dot => dot.overlaps(tip)) == 0
 }
