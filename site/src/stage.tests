@@ -147,3 +147,26 @@ test "the swap button's tooltip leaves its cell's bottom dots in view" {
   tip = tab.bounding_box(role(:tooltip))
   expect tab.bounding_boxes(css(".placed .raised[cy='80']")).count(dot => dot.overlaps(tip)) == 0
 }
+
+// This names no control, so it covers a tooltip that's added later.
+test "no tooltip covers any part of a column" {
+  set_time_limit(120s)
+  (word, width) = each(("bet", 1280), ("subtle", 340))
+  tab = open_tab("/?word={word}")
+  tab.resize(width, 800)
+  tab.set_reduced_motion(true)
+  type_letters(tab, word)
+  var shown = Set<Text>()
+  for _ in 0..tab.count(css("button:not([tabindex='-1'])")) {
+    tab.press("tab")
+    while tab.count(css("[data-tip]:focus")) == 1 and not shown.has(tab.name_of(css(":focus"))) {
+      shown.add(tab.name_of(css(":focus")))
+      wait(400ms)
+      tip = tab.bounding_box(role(:tooltip))
+      expect tab.bounding_boxes(css(".piece")).count(piece => piece.overlaps(tip)) == 0
+      if tab.count(css("[role=toolbar] :focus")) == 1 { tab.press("right") }
+    }
+  }
+
+  expect shown.size == tab.count(css("[data-tip]"))
+}
