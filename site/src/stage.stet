@@ -44,6 +44,7 @@ view SwapButton(cell: Size) {
     class="plain swap"
     aria-label="Swap the halves of cell {cell + 1}"
     data-tip="Swap halves"
+    data-tip-side="bottom"
     on.click={game.swap_halves(cell)}
   >
     <Icon name={icons.arrow_left_right}/>
