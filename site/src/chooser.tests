@@ -90,7 +90,7 @@ test "every surprise is an everyday word that has a twin" {
 test "there's still a next puzzle once the whole shelf is solved" {
   list = dictionary.load()
   starts = Level.all.flat_map(level => level.starts())
-  var played = Progress {}
+  var played = Progress()
   for start in starts {
     played.add_found(start, Puzzle(start, list).words_in(:twins)[0])
   }

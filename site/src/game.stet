@@ -17,7 +17,7 @@ const storage_key = "half-a-braille-letter"
 live word_list = dictionary.load()
 
 // Unlike :local, :unsent outlasts a crash. It starts from whatever an earlier version saved.
-live saved_earlier = storage.slot(storage_key, Progress {})
+live saved_earlier = storage.slot(storage_key, Progress())
 live saved = storage.slot(storage_key, @saved_earlier.value, area: :unsent)
 
 pub var puzzle = first_puzzle()
@@ -83,9 +83,9 @@ task follow_address {
     }
   }
 
-  playing = @puzzle.start.text()
-  router.replace("?word={playing}")
-  @saved.change(progress => progress.last_played = playing)
+  playing = @puzzle.start
+  router.replace("?word={playing.text()}")
+  @saved.change(progress => progress.set_last_played(playing))
 }
 
 // A word counts as soon as it's on the board, so every move ends here.
@@ -142,6 +142,6 @@ pub fn clear() {
 
 pub fn ask_for_hint(group: Group) {
   (start, words) = (@puzzle.start, @puzzle.words_in(group))
-  @saved.change(progress => progress.edit_record(start).extend_hint(words))
+  @saved.change(progress => progress.extend_hint(start, words))
   if @record.hint_among(words) is some(hint) { @remark = commentary.on_hint(hint, group) }
 }

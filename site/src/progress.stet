@@ -6,17 +6,32 @@ import ./word { Word, reads_back }
 pub data Record { found: List<Text> = [], letters_hinted: Map<Text, Size> = Map() }
 Record is Json
 
-// The records are keyed by their starting words.
-pub data Progress { records: Map<Text, Record> = Map(), last_played: Text = "" }
-Progress is Json
+// The records are keyed by their starting words. They're private, so only the methods here edit
+// them.
+pub type Progress { records: Map<Text, Record> = Map(), pub readonly last_played: Text = "" }
+  claim every method { loses_no_find(old self, self) }
+
+pub Progress is Json
+
+spec fn loses_no_find(was: Progress, now: Progress) -> Bool {
+  every start, earlier in was.records {
+    now.records.get(start) is some(later) and every text in earlier.found { later.found.has(text) }
+  }
+}
+
+pub fn Progress.new() -> Progress {
+  claim every start: Word {
+    result.record_for(start).found.is_empty() and result.record_for(start).letters_hinted.is_empty()
+  }
+
+  Progress {}
+}
 
 pub fn Progress.record_for(self, start: Word) -> Record {
   @records.get(start.text()) else Record {}
 }
 
-pub fn Progress.edit_record(edit self, start: Word) -> edit Record {
-  @records.get_or_insert(start.text(), Record {})
-}
+pub fn Progress.set_last_played(edit self, start: Word) { @last_played = start.text() }
 
 pub fn Progress.has_solved(self, start: Word) -> Bool {
   claim result == any text in @record_for(start).found {
@@ -27,7 +42,13 @@ pub fn Progress.has_solved(self, start: Word) -> Bool {
 }
 
 pub fn Progress.add_found(edit self, start: Word, word: Word) {
-  claim @record_for(start).has_found(word)
+  spec was = (old self).record_for(start)
+  claim every other: Word {
+    @record_for(start).has_found(other) == (other == word or was.has_found(other))
+  }
+
+  claim @record_for(start).found.size == was.found.size + Int(not was.has_found(word))
+  claim identical(@record_for(start).letters_hinted, was.letters_hinted)
 
   // Only a twin solves a puzzle, and nothing that's found later unsolves it.
   claim @has_solved(start) == ((old self).has_solved(start) or word.is_twin_of(start))
@@ -36,7 +57,7 @@ pub fn Progress.add_found(edit self, start: Word, word: Word) {
   }
 
   proof reads_back(word)
-  @edit_record(start).add(word)
+  @records.get_or_insert(start.text(), Record {}).add(word)
 }
 
 pub fn Record.has_found(self, word: Word) -> Bool { @found.has(word.text()) }
@@ -61,20 +82,41 @@ pub fn Record.hint_among(self, words: [Word]) -> Hint? {
   claim if result is some(hint) { words.has(hint.word) and not @has_found(hint.word) }
   claim result?.word == words.first_where(word => not @has_found(word))
 
+  // A hint gives away just the letters that have been asked for.
+  claim if result is some(hint) {
+    if @letters_hinted.get(hint.word.text()) is some(asked) {
+      hint.shown == min(asked, hint.word.letters.size)
+    } else {
+      hint.shown == 0
+    }
+  }
+
   hidden = try words.first_where(word => not @has_found(word))
   Hint { word: hidden, shown: min(@letters_hinted.get(hidden.text()) else 0, hidden.letters.size) }
 }
 
-pub fn Record.extend_hint(edit self, words: [Word]) {
-  claim @found == old @found
-  claim if (old self).hint_among(words) is some(earlier) {
-    @hint_among(words) is some(later)
+pub fn Progress.extend_hint(edit self, start: Word, words: [Word]) {
+  spec was = (old self).record_for(start)
+  claim @record_for(start).found == was.found
+  claim if was.hint_among(words) is some(earlier) {
+    @record_for(start).hint_among(words) is some(later)
       and later.word == earlier.word
       and later.shown == min(earlier.shown + 1, earlier.word.letters.size)
   } else {
     identical(self, old self)
   }
 
-  hint = @hint_among(words) else return
-  @letters_hinted[hint.word.text()] = min(hint.shown + 1, hint.word.letters.size)
+  // Every other hint stays as it was, in this puzzle and the rest.
+  claim every other: Word {
+    other == was.hint_among(words)?.word
+      or @record_for(start).letters_hinted.get(other.text()) == was.letters_hinted.get(other.text())
+  }
+
+  claim every other: Word {
+    other == start or @record_for(other) == (old self).record_for(other)
+  }
+
+  hint = @record_for(start).hint_among(words) else return
+  edit record = @records.get_or_insert(start.text(), Record {})
+  record.letters_hinted[hint.word.text()] = min(hint.shown + 1, hint.word.letters.size)
 }

@@ -1,7 +1,7 @@
 import ./helpers { spelled }
 
 test "a twin solves only the puzzle that it was found in" {
-  var played = Progress {}
+  var played = Progress()
   for text in ["bed", "hand", "bed"] { played.add_found(spelled("hand"), spelled(text)) }
   expect not played.has_solved(spelled("hand"))
   played.add_found(spelled("hand"), spelled("bend"))

@@ -16,7 +16,7 @@ test "every word on the shelf is listed, and has an everyday twin with other let
 }
 
 test "the next word skips those that are solved, and goes round" {
-  var played = Progress {}
+  var played = Progress()
   played.add_found(spelled("idea"), spelled("each"))
   played.add_found(spelled("calm"), spelled("cap"))
   expect next_unsolved(spelled("hand"), played) == spelled("calm")
@@ -26,7 +26,7 @@ test "the next word skips those that are solved, and goes round" {
 
 test "there's no next word once all the others are solved" {
   list = dictionary.load()
-  var played = Progress {}
+  var played = Progress()
   for start in all_starts()[1..] {
     played.add_found(start, Puzzle(start, list).words_in(:twins)[0])
   }
