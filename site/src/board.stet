@@ -133,6 +133,14 @@ spec fn has_room_and_pieces(board: Board, letter: Letter) -> Bool {
   }
 }
 
+// The letter needs this column, or two of it, and the first unfinished cell can't have that many.
+spec fn is_short_of(board: Board, letter: Letter, column: Column) -> Bool {
+  gap = board.first_gap() else return false
+  if column != letter.left and column != letter.right { return false }
+  if letter.left == letter.right { return not has_room_and_pieces(board, letter) }
+  every piece in 0..board.pieces.size { not can_supply(board, gap / 2, piece, column) }
+}
+
 // Fills the first unfinished cell with the letter. A column that's alone there can be used for it.
 pub fn Board.write(edit self, letter: Letter) {
   claim @pieces == old @pieces
@@ -141,6 +149,10 @@ pub fn Board.write(edit self, letter: Letter) {
   claim if succeeds and (old self).first_gap() is some(gap) {
     @read(gap / 2) == :letter(letter) and differ_only_in(gap / 2, self, old self)
   }
+
+  // The reason for a refusal is true.
+  claim (fails :board_is_full) == ((old self).first_gap() is none)
+  claim if fails :lacks(column) { is_short_of(old self, letter, column) }
 
   cell = (@first_gap() else fail Obstacle.board_is_full) / 2
   var written = self

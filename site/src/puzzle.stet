@@ -15,6 +15,7 @@ pub fn Puzzle.new(start: Word, list: [Entry]) -> Puzzle {
   spec is_listed = any entry in list { entry.word == start }
   spec has_twin = any entry in list { entry.word.is_twin_of(start) }
   claim succeeds == (is_listed and has_twin)
+  claim (fails :not_listed) == not is_listed
   claim if succeeds {
     result.start == start
       and result.answers == list.filter(entry => entry.word != start and entry.word.fits_in(start))
