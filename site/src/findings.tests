@@ -142,3 +142,9 @@ test "a longer word has a heading for each length" {
   expect tab.texts(css(".tally h3")) == ["Twins", "4 letters", "3 letters", "Bonus words"]
   expect tab.texts(css(".count")) == ["0 of 3", "1 of 34", "1 of 57", "0 of 43"]
 }
+
+test "ROOF counts as a word" {
+  tab = open_tab("/?word=igloo")
+  type_letters(tab, "roof")
+  expect remark(tab) == "Found ROOF! Build on it, or clear the board for another."
+}
