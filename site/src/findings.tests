@@ -140,7 +140,7 @@ test "a longer word has a heading for each length" {
   tab = open_tab("/?word=igloo")
   type_letters(tab, "robe")
   expect tab.texts(css(".tally h3")) == ["Twins", "4 letters", "3 letters", "Bonus words"]
-  expect tab.texts(css(".count")) == ["0 of 3", "1 of 34", "1 of 57", "0 of 43"]
+  expect tab.texts(css(".count")) == ["0 of 3", "1 of 35", "1 of 57", "0 of 45"]
 }
 
 test "ROOF counts as a word" {

@@ -15,13 +15,13 @@ tax tea ten the tie tin tip toe ton too top tow toy try tub tug two urn use van 
 war was wax way web wed wet who why wig win wit woe won wow wry yak yam yes yet you zap zip zoo
 
 able aces ache acid acre acts adds afar aged ages aids aims airs airy ajar akin ally also alto amid
-anew ants apes apex arch arcs area arid arms army arts asks atom aunt auto avid away awry axes axis
+anew ants apes apex arch arcs area arid arms army arts asks atom aunt auto avid away awry axed axes axis
 axle baby back bags bail bait bake bald bale ball balm band bang bank bans bare bark barn bars base
 bask bass bath bats bays bead beak beam bean bear beat beds beef been beep beer bees beet begs bell
 belt bend bent best bets bias bibs bids bike bill bind bins bird bite bits bled blew blob blog blot
 blow blue blur boar boat bobs body bogs boil bold bolt bomb bond bone bony book boom boot bore born
 boss both bowl bows boys brag bred brew brim brow buck buds bugs bulb bulk bull bump bunk buns buoy
-burn burp bury bush bust busy buys buzz cabs cafe cage cake call calm came camp cane cans cape caps
+burn burp bury bush bust busy buys buzz cabs cafe cage cake calf call calm came camp cane cans cape caps
 card care cars cart case cash cast cats cave cell cent chap chat chef chew chic chin chip chop cite
 city clad clam clan clap claw clay clip clog club clue coal coat coax code cogs coil coin cola cold
 colt comb come cone cook cool cope cops copy cord core cork corn cost cosy cots cove cows cozy crab
@@ -43,7 +43,7 @@ hams hand hang hard hare harm harp hate hats haul have hawk haze hazy head heal 
 heel heir held hell helm help hems hens herb herd here hero hers hide high hike hill hind hint hips
 hire hiss hits hive hoes hogs hold hole holy home honk hood hoof hook hoop hoot hope hops horn hose
 host hour howl hubs hues huge hugs hull hump hums hung hunt hurl hurt hush huts hymn iced ices icon
-idea idle idol imps inch inks inky inns into ions iris iron isle itch item jabs jade jail jams jars
+idea idle idol ills imps inch inks inky inns into ions iris iron isle itch item jabs jade jail jams jars
 jaws jazz jeep jeer jerk jest jets jigs jobs jogs join joke jolt jots joys jugs jump junk jury just
 kale keen keep kegs kelp kept keys kick kids kill kiln kilt kind king kiss kite kits kiwi knee knew
 knit knob knot know labs lace lack lads lady lags laid lain lair lake lamb lame lamp land lane laps
@@ -65,7 +65,7 @@ port pose posh post pots pour pout pray prey prim prod prop pubs puff pull pulp 
 pups pure purr push puts quit quiz race rack raft rage rags raid rail rain rake ramp rams rang rank
 rant raps rare rash rate rats rays read real reap rear redo reed reef reel rein rely rent rest ribs
 rice rich ride rids rigs rims rind ring rink riot ripe rips rise risk rite road roam roar robe robs
-rock rode rods role roll room root rope rose rosy rots rows rubs ruby rude rugs ruin rule rung runs
+rock rode rods role roll roof room root rope rose rosy rots rows rubs ruby rude rugs ruin rule rung runs
 rush rust ruts sack safe saga sage sags said sail sake sale salt same sand sane sang sank sash save
 saws says scam scan scar seal seam seas seat sect seed seek seem seen seep sees self sell send sent
 sets sewn sews shed shin ship shoe shop shot show shun shut sick side sift sigh sign silk sill sing
@@ -81,7 +81,7 @@ tore torn toss tour town tows toys tram trap tray tree trek trim trio trip trot 
 tuck tuft tugs tune turf turn tusk twig twin type ugly undo unit upon urge urns used user uses vain
 vans vary vase vast vats veal veil vein vent verb very vest veto vets vice view vile vine void volt
 vote vows wade wage wags wail wait wake walk wall wand wane want ward warm warn warp wars wart wary
-wash wasp wave wavy waxy ways weak wear webs weds weed week weep weld well went wept were west what
+wash wasp wave wavy waxy ways weak wear webs weds weed week weep weld well went wept were west wets what
 when whim whip whom wick wide wife wigs wild will wilt wily wind wine wing wink wins wipe wire wiry
 wise wish with wits woke wolf wood wool word wore work worm worn wove wrap yaks yams yank yard yarn
 yawn yeah year yell yelp yoga yoke yolk your zaps zeal zero zest zinc zips zone zoom zoos
@@ -96,22 +96,22 @@ avoid await awake award aware awful awoke axles backs bacon badge badly bagel ba
 baked baker bakes bales balls balmy bands bangs banjo banks bared bares barge barks barns baron
 based bases basic basil basin basis basks batch bathe baths baton beach beads beaks beams beans
 beard bears beast beats beech beeps beers beets began begin begun beige being bells belly below
-belts bench bends berry berth bible biker bikes bills binds bingo birch birds birth bison bites
+belts bench bends berry berth bible biked biker bikes bills binds bingo birch birds birth bison bites
 black blade blame bland blank blast blaze bleak bleat bleed blend bless blind blink bliss blobs
 block blogs blond blood bloom blots blown blows blues bluff blunt blurs blush board boars boast
 boats bogus boils bolts bombs bonds bones bonus books booms boost booth boots bored bores bossy
 bound bowed bowls boxed boxer boxes brace brags braid brain brake brand brass brave brawl bread
 break breed brews bribe brick bride brief brims brine bring brink brisk broad broke brood brook
 broom broth brown brows brush brute bucks buddy budge buggy bugle build built bulbs bulge bulky
-bulls bully bumps bumpy bunch bunks bunny buoys burly burns burnt burps burst buses bushy buyer
+bulls bully bumps bumpy bunch bunks bunny buoys burly burns burnt burps burst buses bushy busts buyer
 cabin cable cadet cafes caged cages cakes calls calms camel camps canal candy canes canoe capes
 cards cared cares cargo carol carry carts carve cases casts catch cater cause caved caves cease
 cedar cello cells cents chain chair chalk champ chant chaos chaps charm chart chase chasm chats
 cheap cheat check cheek cheer chefs chess chest chews chewy chick chief child chili chill chime
-china chins chips chirp choir choke chops chord chore chunk churn cider cigar cited cites civic
+china chins chips chirp choir choke chops chord chore chose chunk churn cider cigar cited cites civic
 civil claim clamp clams clang clans claps clash clasp class claws clean clear clerk click cliff
 climb cling clips cloak clock clogs clone close cloth cloud clove clown clubs clues clump clung
-coach coals coast coats cobra cocoa coded codes coils coins colas colon color colts combs comes
+coach coals coast coats cobra cocoa coded codes coils coins colas colds colon color colts combs comes
 comet comic comma cones cooks cools coped copes coral cords cores corks costs couch cough could
 count court cover coves crabs crack craft cramp crams crane crash crate crave crawl craze crazy
 creak cream creed creek creep crept crest crews cribs cried cries crime crisp croak crook crops
@@ -120,7 +120,7 @@ cures curls curly curry curse curve cuter cycle daily dairy daisy dance dared da
 dates dawns dazed dazes deals dealt death debts debut decay decks decoy deeds deems delay delta
 delve demon demos denim dense dents depot depth desks deter devil dials diary diced dices diets
 digit dined diner dines dirty disco discs disks ditch dived diver dives dizzy docks dodge doing
-dolls domes donor dooms doors doses doubt dough doves dozed dozen dozes draft drags drain drama
+dolls domes donor donut dooms doors doses doubt dough doves dozed dozen dozes draft drags drain drama
 drank drape drawn draws dread dream dress dried drier dries drift drill drink drips drive drone
 drool droop drops drove drown drugs drums drunk dryer ducks duels duets dukes dummy dumps dunes
 dusts dusty dwarf dwell dwelt dying eager eagle early earns earth eased easel eases eaten eater
@@ -130,7 +130,7 @@ erode error erupt essay evade event every evoke exact exams excel exert exile ex
 extra fable faced faces facet facts faded fades fails faint fairy faith faked fakes falls false
 fancy fangs fares farms fatal fates fatty fault favor fawns faxed faxes fears feast feats feeds
 feels fence ferns ferry fetch feuds fever fewer fiber field fiend fiery fifth fifty fight filed
-files fills films filth final finds fined finer fines fired fires first fishy fists fives fixed
+files fills films filth final finds fined finer fines fired fires firms first fishy fists fives fixed
 fixes fizzy flags flair flake flaky flame flank flaps flare flash flask flats flaws fleas flees
 fleet flesh flick flies fling flint flips flirt float flock flood floor flops flora floss flour
 flown flows fluid flung flush flute flyer foals foams foamy focal focus foggy foils folds folks
@@ -146,7 +146,7 @@ grins grips groan groom gross group grove growl grown grows grubs gruff grunt gu
 guide guild guilt gulfs gulls gulps gusto gusts habit hacks hails hairs hairy halls halos halts
 halve hands handy hangs happy hardy hares harms harps harsh haste hasty hatch hated hates hauls
 haunt haven hawks hazel heads heals heaps heard hears heart heath heats heave heavy hedge heeds
-heels hefty heirs hello helms helps hence herbs herds heron hides hiked hiker hikes hills hilly
+heels hefty heirs hello helms helps hence herbs herds heron hides highs hiked hiker hikes hills hilly
 hinge hints hippo hired hires hitch hives hoard hobby hoist holds holes holly homes honey honks
 honor hoods hooks hoops hoots hoped hopes horns horse hosed hoses hosts hotel hotly hound hours
 house hover howls hulls human humid humor humps hunch hunts hurls hurry hurts husky hutch hyena
@@ -178,7 +178,7 @@ owned owner ozone paced paces packs pacts pages pails pains paint pairs paler pa
 panes panic pants paper parks parts party pasta paste patch paths patio pause paved paves pawns
 payer peace peach peaks pearl pears pecks pedal peeks peels peeps peers penny perch peril perks
 perky pests petal petty phase phone photo piano picks picky piece piers piled piles pills pilot
-pinch pined pines pints pious piped piper pipes pitch pivot pixel pizza place plaid plain plane
+pinch pined pines pinks pints pious piped piper pipes pitch pivot pixel pizza place plaid plain plane
 plank plans plant plate plays plaza plead pleas pleat plods plots pluck plugs plume plump plums
 plush poach poems poets point poise poked poker pokes polar poles polls ponds pools popes poppy
 porch pores ports posed poses posts pouch pound pours pouts power prank prawn prays press preys
@@ -190,7 +190,7 @@ raise raked rakes rally ramps ranch range ranks rants rapid rarer rated rates ra
 reach react reads ready realm reaps rears rebel reeds reefs reels refer regal reign reins relax
 relay relic renew rents repay repel reply reset resin rests reuse rhino rhyme rider rides ridge
 rifle right rigid rinds rings rinks rinse riots ripen riper risen rises risks risky rites rival
-river roads roams roars roast robes robin robot rocks rocky rodeo rogue roles rolls rooms roomy
+river roads roams roars roast robes robin robot rocks rocky rodeo rogue roles rolls roofs rooms roomy
 roost roots roped ropes roses rotor rough round rouse route rover rowed royal ruder rugby ruins
 ruled ruler rules rumor rungs rural rusts rusty sacks sadly safer sagas sages sails saint salad
 sales salon salsa salts salty sands sandy satin sauce sauna saved saves sawed scale scalp scaly
@@ -200,7 +200,7 @@ sense serve seven sever sewed sewer shack shade shady shaft shake shaky shall sh
 share shark sharp shave shawl shear sheds sheen sheep sheer sheet shelf shell shift shine shins
 shiny ships shirt shock shoes shone shook shoot shops shore short shots shout shove shown shows
 showy shred shrub shrug shuns shuts shyly sided sides siege sieve sifts sighs sight signs silks
-silky sills silly since sings sinks siren sites sixth sixty sized sizes skate skids skied skier
+silky sills silly since sings sinks siren sites sixes sixth sixty sized sizes skate skids skied skier
 skies skill skims skins skips skirt skull skunk slabs slack slain slams slang slant slaps slash
 slate sleds sleek sleep sleet slept slice slick slide slime slimy sling slips slits slope sloth
 slots slows slugs slump slums slung slush smack small smart smash smear smell smile smirk smoke
@@ -251,15 +251,15 @@ anyway apathy appeal appear append apples aprons arcade arched archer arches arc
 argued argues arisen arises armful armies arming armour armpit aromas around arrays arrest arrive
 arrows artery artful artist ascend ascent ashore asides asking asleep aspect aspire assert assess
 assets assign assist assume assure asthma astray astute asylum atomic attach attack attain attend
-attest attics attire auburn audits august author autumn avenge avenue averts avoids awaits awaken
-awakes awards awhile awning awoken babble babies baboon backed backup badger badges baffle bagels
+attest attics attire auburn audits august author autumn avenge avenue averse averts avoids awaits awaken
+awakes awards awhile awning awoken babble babies baboon backed backup badger badges baffle bagels bagged
 bailed bakers bakery baking ballad ballet ballot bamboo banana bandit banged banish banjos banked
-banker banned banner banter barber barely barges baring barked barley barons barred barrel barren
+banker banned banner banter barber barely barged barges baring barked barley barons barred barrel barren
 barter basics basing basins basked basket bathed bathes batons batted batter battle bazaar beacon
 beaker beamed beards beasts beaten beauty beaver became beckon become beetle before beggar begged
 begins behalf behave behind behold beings belief bellow belong belted benign berths beside bestow
-betray better beware beyond biased bibles bicker bigger bikers binary binder births bisect bishop
-biting bitten bitter blades blamed blames blanks blasts blazed blazer blazes bleach bleats bleeds
+betray better beware beyond biased bibles bicker bigger bikers biking billed binary binder births bisect bishop
+biting bitten bitter blacks blades blamed blames blanks blasts blazed blazer blazes bleach bleats bleeds
 blends blight blinds blinks blocks blonde bloody blooms blouse blurry boards boasts bobbed bodies
 boiled boiler bolder boldly bolted bombed bonded bonnet booked boomed boosts booted booths border
 boring borrow bosses botany bother bottle bottom bought bounce bouncy bounds bounty bowing bowled
@@ -268,10 +268,10 @@ braver braves brazen breach breads breaks breath breeds breeze breezy brewed bre
 bricks bridal brides bridge bridle briefs bright brings broken broker bronze brooch brooks brooms
 broths browns browse bruise brunch brutal brutes bubble bubbly bucket buckle budges budget buffer
 buffet bugged bugles builds bulges bullet bumped bumper bundle bunker burden bureau burger burial
-buried buries burned burner burped burrow bursts bushes busily bustle butler butter button buyers
+buried buries burned burner burped burrow bursts bushes busier busily bustle butler butter button buyers
 buying buzzed buzzer buzzes bypass cabins cables cackle cactus cadets caging called caller calmed
 calmer calmly calves camels camera camped camper campus canals canary cancel cancer candid candle
-canine cannon cannot canoes canopy canvas canyon capped carbon career caress caring carols carpet
+canine cannon cannot canoed canoes canopy canvas canyon capped carbon career caress caring carols carpet
 carrot carton carved carves cashed cashes casing casino casket castle casual caters cattle caught
 caused causes cavern caving cavity ceased ceases cedars celery cellar cellos cement censor census
 center centre cereal chains chairs chalks champs chance change chants chapel charge charms charts
@@ -292,7 +292,7 @@ creepy crests crimes cringe crisis crisps crispy critic croaks crooks crouch cro
 cruise crumbs crunch crusts crusty crutch crying cuckoo cuddle curbed curfew curing curled curses
 cursor curved curves custom cutest cutoff cutter cycled cycles cymbal dabbed dagger dainty damage
 dammed dampen damper danced dancer dances danger dangle daring darken darker darkly darted dashed
-dashes dating dawned dazing dazzle deadly deafen dealer dearer dearly debate debris debtor debuts
+dashes dating dawned dazing dazzle deadly deafen dealer dearer dearly deaths debate debris debtor debuts
 decade decays deceit decent decide decode decoys decree deduce deduct deemed deepen deeper deeply
 defeat defect defend defied defies define deform defuse degree delays delete deltas deluge deluxe
 delved delves demand demise demons denial denied denies denote dental dented depart depend depict
@@ -316,12 +316,12 @@ exotic expand expect expels expert expire export expose extend extent extras eye
 fabric facade facets facial facing factor fading failed faints fairer fairly faiths faking falcon
 fallen falter family famine famous fanned farmed farmer fasten faster father fathom fatter faucet
 faults faulty favors favour faxing feared feasts feeble feeder feline fellow female fenced fences
-fender ferret fevers fiasco fibers fickle fiddle fidget fields fiends fierce fights figure filing
+fender ferret fevers fewest fiasco fibers fickle fiddle fidget fields fiends fierce fifths fights figure filing
 filled filler fillet filmed filter filthy finale finals finder finely finest finger fining finish
 finite firing firmer firmly fiscal fished fishes fitted fitter fixing fizzle flaked flakes flamed
 flames flanks flared flares flashy flasks flatly flaunt flavor flawed fleece fleets flexed flexes
 flicks flight flimsy flinch flings flints flirts floats flocks floods floors floppy floral flowed
-flower fluent fluffy fluids flurry flutes flyers flying foamed fodder foiled folded folder follow
+flower fluent fluffy fluids flurry flutes flyers flying foamed fodder fogged foiled folded folder follow
 fonder fondly fooled forage forbid forced forces forest forged forges forget forgot forked formal
 format formed former forums fossil foster fought fouled fourth framed frames frauds freaks freely
 freeze frenzy fridge friend fright frills fringe frisky frolic fronts frosts frosty frothy frowns
@@ -342,7 +342,7 @@ hearth hearts hearty heated heater heaved heaven hectic hedged hedges heeded hei
 helped helper herald herbal herded hereby heresy hermit heroes heroic herons hiccup hidden hiding
 higher highly hijack hikers hiking hinder hinged hinges hinted hippos hiring hissed hisses hoards
 hoarse hobble hockey hoists holder hollow homage homely honest honked honors honour hooded hooked
-hooray hooted hooves hoping hopped horned hornet horrid horror horses hosing hostel hotels hotter
+hooray hooted hooves hoping hopped horned hornet horrid horror horses hosing hosted hostel hotels hotter
 hounds hourly housed houses hovers howled huddle hugely hugged humane humans humble hummed humour
 hunger hungry hunted hunter hurdle hurled hurtle hushed hushes hustle hybrid hyenas hyphen icicle
 iciest iconic ideals idioms idiots idling igloos ignite ignore iguana images immune impact impair
@@ -356,7 +356,7 @@ joyous judged judges juggle juices jumble jumped jumper jungle junior juries jur
 keener keenly keeper kennel kernel kettle keypad kicked kidnap kidney killed killer kinder kindle
 kindly kissed kisses kitten knacks kneads kneels knight knives knocks koalas labels labors labour
 lacing lacked ladder ladies ladles lagged lagoon lament lances landed lapped lapsed lapses laptop
-larder larger lasers lasted lastly lately latent latest lather latter laughs launch laurel lavish
+larder larger lasers lashes lasted lastly lately latent latest lather latter laughs launch laurel lavish
 lawful lawyer layers laying layout lazier lazily leader league leaked leaned leaner leaped learns
 learnt leased leases leaves ledger ledges legacy legend legion lemons lender length lenses lentil
 lessen lesser lesson lethal letter levels levers liable lichen licked lifted lights likely liking
@@ -379,7 +379,7 @@ mouths movies moving mowers mowing muddle muffin muffle mugged mumble murals mur
 museum musket mussel muster mutant mutate muting mutiny mutter mutton mutual muzzle myriad myself
 mystic nagged nailed namely naming napkin napped narrow nation native nature nausea nearby neared
 nearer nearly neater neatly nebula nectar needed needle negate nephew nerves nested nestle netted
-nettle neural neuron newest nibble nicely nicest niches nickel nieces nights nimble ninety nipped
+nettle neural neuron newest nibble nicely nicest niches nickel nieces nights nimble nimbly ninety ninths nipped
 nobles nobody nodded noises nomads noodle normal notice notify noting notion novels novice nozzle
 nuance nudged nudges nugget number nursed nurses nutmeg obeyed object oblige oblong obsess obtain
 obtuse occupy occurs oceans octave oddest oddity offend offers office offset oiling oldest olives
@@ -410,7 +410,7 @@ racers racial racing racket radars radial radios radish radius raffle rafter rag
 raider rained raised raises raisin raking ramble rammed rancid random ranged ranger ranges ranked
 ransom ranted rapids rapped rarely rarest rarity rascal rashes rather ratify rating ration ratios
 rattle ravage ravens ravine razors reacts reader really realms reaped reared reason rebate rebels
-reboot reborn rebuke recall recede recent recess recipe recite reckon recoil record redder redeem
+reboot reborn rebuke recall recede recent recess recipe recite reckon recoil record redder redeem redoes
 redone reduce reeled refers refill refine reflex reform refuel refuge refund refuse refute regain
 regard regent regime region regret reigns reject rejoin relate relays relent relics relied relief
 relies relish relive reload remade remain remake remark remedy remind remote remove rename render
@@ -425,7 +425,7 @@ rotted rotten rounds roused rouses routed router routes rovers rowing rubbed rub
 rudder rudely rudest ruffle rugged ruined rulers ruling rumble rumors rumour runner runway rushed
 rushes rusted rustic rustle sacked sacred sadden sadder saddle safari safely safest safety sagged
 sailed sailor saints salads salami salary saliva salmon salons saloon salted salute sample sandal
-sanity satire saucer sauces saunas savage saving savory sawing saying scaled scales scalps scarce
+sanity sashes satire saucer sauces saunas savage saving savory sawing saying scaled scales scalps scarce
 scared scares scenes scenic scents scheme school scolds scones scoops scopes scorch scored scorer
 scores scorns scours scouts scowls scrape scraps scrawl scream screen screws scribe script scroll
 scrubs sculpt scurry scythe sealed search season seated second secret sector secure sedate seeded
@@ -438,12 +438,12 @@ shores shorts should shouts shoved shovel shoves showed shower shrank shreds shr
 shrimp shrine shrink shroud shrubs shrugs shrunk sicken sicker sickle sickly siding sieges sieves
 sifted sighed sights signal signed silent silken silver simile simmer simple simply sinful singer
 single singly sinned siphon sipped sirens sister sitcom sitter sizing sizzle skated skater skates
-sketch skewer skiing skills skinny skirts skulls skunks slants slates sledge sleeps sleepy sleeve
+sketch skewer skiers skiing skills skinny skirts skulls skunks slants slates sledge sleeps sleepy sleeve
 sleigh sleuth sliced slices slider slides slight slings sliver slogan sloped slopes sloppy sloths
 slouch slowed slower slowly sludge slumps smacks smears smells smelly smiled smiles smirks smoked
 smoker smokes smooth smudge snacks snails snakes snappy snared snares snarls snatch sneaks sneaky
 sneers sneeze sniffs snooze snored snores snorts snouts snowed snugly soaked soared sobbed soccer
-social socket sodium soften softer softly solace solder solely solemn solved solver solves sombre
+social socket sodium soften softer softly soiled solace solder solely solemn solved solver solves sombre
 sonata sonnet sooner soothe sorbet sorely sorrow sorted sought sounds source sowing spaced spaces
 spades spared spares sparks sparse spawns speaks spears specks speech speeds speedy spells spends
 sphere sphinx spiced spices spider spiked spikes spills spinal spines spiral spires spirit splash
@@ -459,7 +459,7 @@ stream street stress strewn strict stride strife strike string stripe strips str
 stroll strong strove struck strums struts studio stuffs stuffy stumps stunts stupid sturdy styled
 styles subdue submit subset subtle subtly suburb subway sucked sudden suffer suffix sugars sugary
 suited suites suitor sulfur sullen sultan summed summer summit summon sundae sunken sunlit sunset
-superb supper supple supply surely surfed surfer surged surges survey swamps swampy swarms swayed
+superb supper supple supply surely surest surfed surfer surged surges survey swamps swampy swarms swayed
 swears sweats sweaty sweeps sweets swells swerve swings swiped swipes swirls switch swivel swoops
 swords symbol syntax syrups system tables tablet tacked tackle tactic tagged tailor taking talent
 talked talker taller talons tamest taming tamper tandem tangle tanker tanned tapers tapped target
@@ -474,26 +474,26 @@ titled titles toasts toffee toggle toiled toilet tokens tomato tongue tonics ton
 topped topple tossed tosses totals toucan touchy toured toward towels towers towing toxins traced
 traces tracks tracts traded trader trades tragic trails trains traits tramps trance trauma travel
 treads treats treaty treble tremor trench trends trendy trials tribal tribes tricks tricky trifle
-triple tripod trolls troops trophy tropic trough troupe trowel truant truces trucks trudge trunks
+triple tripod trolls troops trophy tropic trough troupe trowel truant truces trucks trudge truest trunks
 trusts trusty truths trying tucked tugged tulips tumble tumult tundra tuners tunics tuning tunnel
 turban turkey turned turnip turret turtle tussle tutors tuxedo tweaks tweets twelve twenty twinge
 twirls twists twitch tycoon typing typist tyrant uglier umpire unable unborn uncles undone unduly
 uneasy uneven unfair unfold unfurl unhurt unions unique unison united unites unjust unkind unless
 unlike unload unlock unmask unpack unpaid unplug unread unreal unrest unripe unroll unruly unsafe
 unsaid unseen unsung unsure untidy untied unties untold untrue unused unveil unwary unwell unwind
-unwise unwrap upbeat update upheld uphill uphold upkeep uplift upload uproar uproot upsets upshot
+unwise unwrap unzips upbeat update upheld uphill uphold upkeep uplift upload uproar uproot upsets upshot
 upside uptake upward urchin urgent urging usable usages useful ushers utmost utters vacant vacate
 vacuum vainly valley valued values valves vandal vanish vanity vapors vapour varied varies vastly
 vaults vector veiled velvet vendor veneer vented venues verbal verges verify vermin verses versus
 vessel viable victim victor videos viewed viewer vigour villas violas violet violin vipers virtue
 vision visits visors vistas visual voiced voices voided volley volume vortex voters voting vowels
 vowing voyage vulgar waddle wading wafers waffle wagers wagged waging wagons wailed waists waited
-waiter waiver waking walked walker wallet wallow walnut walrus wander waning wanted warble warden
+waiter waiver waking walked walker walled wallet wallow walnut walrus wander waning wanted warble warden
 warmed warmer warmly warmth warned warped warren washed washer washes wasted wastes waters watery
 wavers waving waxing weaken weaker weakly wealth weapon wearer weasel weaved weaver weaves webbed
 wedged wedges weeded weekly weighs weight welded welder wetter whales wheels wheeze whimsy whined
 whines whirls whisks whisky whites wholly wicked wicker wicket widely widens widest widows widths
-wields wiggle wilder wildly willow wilted winced winces window winged winked winner winter wintry
+wields wiggle wilder wildly willow wilted winced winces window winged winked winner winter wintry wipers
 wiping wiring wisdom wisely wisest wished wishes wither within wizard wobble wobbly woeful wolves
 wombat wonder wooded wooden woolly worked worker worlds worsen worthy wounds wreath wrecks wrench
 wretch wrings wrists writer writes writhe wrongs yachts yanked yawned yearly yearns yelled yellow
