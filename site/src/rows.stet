@@ -69,7 +69,7 @@ pub view Rows() {
 // A piece is held by its middle, so it's over a slot before the pointer is.
 fn slot_near(pointer: dragging.Point) -> Size? {
   for slot in 0..game.board.slots.size {
-    box = try page.rect("#slot-{slot}")
+    box = page.rect("#slot-{slot}") else panic("a slot isn't drawn")
     is_level = (pointer.y - box.y - box.height / 2).abs() < box.height * 0.8
     if is_level and box.x <= pointer.x < box.x + box.width { return slot }
   }
