@@ -10,6 +10,39 @@ fn carry(tab: BrowserTab, from: Str, to: Str) {
   expect tab.count(css(".held")) == 1
 }
 
+type Device = mouse | finger
+
+// Points are in pixels from the top left corner of a place.
+fn Device.press(self, tab: BrowserTab, place: Str, x: F64, y: F64) {
+  if self == :finger { return tab.finger_down(css(place), x, y) }
+  tab.point_at(css(place), x, y)
+  tab.pointer_down()
+}
+
+fn Device.move(self, tab: BrowserTab, place: Str, x: F64, y: F64) {
+  if self == :finger { tab.finger_move(css(place), x, y) } else { tab.point_at(css(place), x, y) }
+}
+
+fn Device.release(self, tab: BrowserTab) {
+  if self == :finger { tab.finger_up() } else { tab.pointer_up() }
+}
+
+test "a click that slips 12 pixels moves a column down, and then back" {
+  (tab, device) = (open_tab("/"), each(Device.all))
+  for (place, slot_after) in [
+    ("#piece-0", "Cell 1, left: top and middle dots (dots 1-2)"),
+    ("#slot-0", "Cell 1, left: empty"),
+  ] {
+    box = tab.bounding_box(css(place))
+    device.press(tab, place, box.width / 2, box.height / 2)
+    device.move(tab, place, box.width / 2, box.height / 2 + 12)
+    device.release(tab)
+    expect tab.name_of(css("#slot-0")) == slot_after
+  }
+
+  expect made(tab) == ""
+}
+
 test "a column can be dragged to any slot, onto another, or back" {
   tab = open_tab("/")
   type_letters(tab, "be")
@@ -21,10 +54,11 @@ test "a column can be dragged to any slot, onto another, or back" {
   expect made(tab) == "½ID"
 }
 
-test "a column that's dropped where it was isn't also clicked" {
+test "a column that's carried away and dropped where it was isn't also clicked" {
   tab = open_tab("/")
   type_letters(tab, "b")
-  carry(tab, "#slot-0", "#slot-0")
+  carry(tab, "#slot-0", "#slot-4")
+  tab.point_at(css("#slot-0"), 20, 20)
   tab.pointer_up()
   expect made(tab) == "B"
 }
