@@ -1,5 +1,5 @@
 import test_tabs { BrowserTab, css, open_blank_tab, open_tab, wait }
-import ./helpers { found, made, press_keys, tooltip, type_letters }
+import ./helpers { found, made, press_keys, remark, tooltip, type_letters }
 
 with test_tabs
 
@@ -40,6 +40,92 @@ test "a click that slips 12 pixels moves a column down, and then back" {
     expect tab.name_of(css("#slot-0")) == slot_after
   }
 
+  expect made(tab) == ""
+}
+
+// What the board reads after a click on each kind of place, and after a drag from there to the
+// place on its right, if it read BED before.
+table Place | id: Str    | clicked: Str | dragged_right: Str {
+  spare     | "#piece-4" | "BED½"       | "BED"
+  trace     | "#piece-2" | "B½D"        | "B½D"
+  slot      | "#slot-2"  | "B½D"        | "BID"
+}
+
+type Ending = release | escape | canceled_touch
+
+// Begins with BED on the board. The path's points are measured from the middle of the place's right
+// edge, so the place is where x is negative.
+fn check_press(tab: BrowserTab, device: Device, place: Place, path: [(F64, F64)], ending: Ending) {
+  (box, said) = (tab.bounding_box(css(place.id)), remark(tab))
+  for i, (x, y) in path {
+    if i == 0 {
+      device.press(tab, place.id, box.width + x, box.height / 2 + y)
+    } else {
+      device.move(tab, place.id, box.width + x, box.height / 2 + y)
+    }
+  }
+
+  if ending == :escape { tab.press("escape") }
+  if ending == :canceled_touch { tab.cancel_touch() } else { device.release(tab) }
+
+  has_left = path.any(((x, y)) => x > 0.0 or x < -box.width or y.abs() > box.height / 2)
+  expected: Str = match ending {
+    :release if not has_left => place.clicked
+    :release if path[path.size - 1].0 > 0.0 => place.dragged_right
+    else => "BED"
+  }
+
+  expect (made(tab), tab.count(css(".held"))) == (expected, 0)
+  if expected == "BED" { expect remark(tab) == said } else { press_keys(tab, "escape b e d") }
+}
+
+// The dragging helper lifts a column at 5 pixels, and Chromium takes a touch for a tap up to 15, so
+// these fall on each side of both.
+const paths: List<List<(F64, F64)>> = [
+  [(-30.0, 0.0)],
+  [(-30.0, 0.0), (-30.0, 3.0)],
+  [(-30.0, 0.0), (-22.0, 0.0)],
+  [(-30.0, 0.0), (-30.0, -20.0)],
+  [(-2.0, -60.0), (-66.0, 60.0)],
+  [(-4.0, 0.0), (4.0, 0.0)],
+  [(-30.0, 0.0), (30.0, 0.0)],
+  [(-4.0, 0.0), (4.0, 0.0), (-4.0, 0.0)],
+  [(-1.5, 0.0), (1.5, 0.0), (-10.0, 0.0)],
+  [(-30.0, -61.0), (-30.0, -64.0), (-30.0, -61.0)],
+  [(-30.0, 0.0), (-120.0, 0.0), (-30.0, 0.0)],
+]
+
+test "a press is one click if it never leaves its place, and otherwise one drag" {
+  set_time_limit(120s)
+  (tab, device, place) = (open_tab("/"), each(Device.all), each(Place.all))
+  type_letters(tab, "bed")
+  for path in paths { check_press(tab, device, place, path, :release) }
+}
+
+test "a press that's given up moves nothing, however far it got, and the next one counts" {
+  set_time_limit(120s)
+  (device, ending) =
+    each((Device.mouse, Ending.escape), (:finger, :escape), (:finger, :canceled_touch))
+  tab = open_tab("/")
+  type_letters(tab, "bed")
+  for place in Place.all {
+    for distance in [0.0, 8.0, 60.0] {
+      check_press(tab, device, place, [(-30.0, 0.0), (distance - 30.0, 0.0)], ending)
+    }
+
+    check_press(tab, device, place, [(-30.0, 0.0), (-22.0, 0.0)], :release)
+  }
+}
+
+test "a key works a column after a drag, and a second finger doesn't disturb the first" {
+  tab = open_tab("/")
+  tab.finger_down(css("#piece-0"), 20, 20)
+  tab.finger_move(css("#slot-2"), 20, 20)
+  tab.finger_down(css("#piece-4"), 20, 20, finger: 2)
+  tab.finger_up(finger: 2)
+  tab.finger_up()
+  expect made(tab) == "½" and tab.name_of(css("#slot-2")).ends_with("(dots 1-2)")
+  tab.press("space")
   expect made(tab) == ""
 }
 
