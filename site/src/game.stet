@@ -107,9 +107,11 @@ pub fn toggle(piece: Size) {
 
 // With no slot, the piece goes back to where it was cut from.
 pub fn move(piece: Size, to: Size?) {
+  from = @board.slot_of(piece)
+  if to == from { return }
   if to is some(slot) {
     @board.put(piece, slot)
-  } else if @board.slot_of(piece) is some(slot) {
+  } else if from is some(slot) {
     @board.take_out(slot)
   }
 

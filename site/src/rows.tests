@@ -43,12 +43,13 @@ test "a click that slips 12 pixels moves a column down, and then back" {
   expect made(tab) == ""
 }
 
-// What the board reads after a click on each kind of place, and after a drag from there to the
-// place on its right, if it read BED before.
-table Place | id: Str    | clicked: Str | dragged_right: Str {
-  spare     | "#piece-4" | "BED½"       | "BED"
-  trace     | "#piece-2" | "B½D"        | "B½D"
-  slot      | "#slot-2"  | "B½D"        | "BID"
+// What BED becomes after a click on each kind of place, and after a drag from there that ends in
+// the same place or the one on its right. A trace's column is in the lower row, so any drop in the
+// upper row takes it out.
+table Place | id: Str    | clicked: Str | dragged_back: Str | dragged_right: Str {
+  spare     | "#piece-4" | "BED½"       | "BED"             | "BED"
+  trace     | "#piece-2" | "B½D"        | "B½D"             | "B½D"
+  slot      | "#slot-2"  | "B½D"        | "BED"             | "BID"
 }
 
 type Ending = release | escape | canceled_touch
@@ -69,9 +70,12 @@ fn check_press(tab: BrowserTab, device: Device, place: Place, path: [(F64, F64)]
   if ending == :canceled_touch { tab.cancel_touch() } else { device.release(tab) }
 
   has_left = path.any(((x, y)) => x > 0.0 or x < -box.width or y.abs() > box.height / 2)
+  is_too_short = path.all(((x, y)) => (x - path[0].0).abs() + (y - path[0].1).abs() < 5.0)
   expected: Str = match ending {
     :release if not has_left => place.clicked
+    :release if is_too_short => "BED"
     :release if path[path.size - 1].0 > 0.0 => place.dragged_right
+    :release => place.dragged_back
     else => "BED"
   }
 
@@ -98,6 +102,7 @@ const paths: List<List<(F64, F64)>> = [
 test "a press is one click if it never leaves its place, and otherwise one drag" {
   set_time_limit(120s)
   (tab, device, place) = (open_tab("/"), each(Device.all), each(Place.all))
+  tab.set_reduced_motion(true)
   type_letters(tab, "bed")
   for path in paths { check_press(tab, device, place, path, :release) }
 }
@@ -107,6 +112,7 @@ test "a press that's given up moves nothing, however far it got, and the next on
   (device, ending) =
     each((Device.mouse, Ending.escape), (:finger, :escape), (:finger, :canceled_touch))
   tab = open_tab("/")
+  tab.set_reduced_motion(true)
   type_letters(tab, "bed")
   for place in Place.all {
     for distance in [0.0, 8.0, 60.0] {
