@@ -1,5 +1,5 @@
 import test_tabs { BrowserTab, css, open_tab }
-import ./helpers { dots_drawn, made, remark, type_letters }
+import ./helpers { dots_drawn, found, made, press_keys, remark, type_letters }
 
 with test_tabs
 
@@ -27,6 +27,19 @@ test "a letter that can't be made says what it needs, and changes nothing" {
   expect made(tab) == "A"
   type_letters(tab, "hnda")
   expect remark(tab) == "Every column is in use. Erase a letter or clear the board."
+}
+
+test "a letter that was left out is still named after the next, until one is erased" {
+  tab = open_tab("/")
+  type_letters(tab, "bead")
+  expect made(tab) == "BED" and found(tab) == ["BED"]
+  expect remark(tab)
+    == "Found BED! Build on it, or clear the board for another. A was left out for lack of a blank column."
+  press_keys(tab, "backspace g")
+  expect found(tab) == ["BED", "BEG"]
+  expect remark(tab) == "Found BEG! Build on it, or clear the board for another."
+  press_keys(tab, "enter b e a n")
+  expect remark(tab) == "B-E-N isn’t in the word list. A was left out for lack of a blank column."
 }
 
 test "the chart draws each letter's own dots" {
