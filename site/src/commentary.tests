@@ -1,0 +1,54 @@
+import random
+import test_tabs { BrowserTab, css, open_tab }
+import ./helpers { made, remark, type_letters }
+
+with test_tabs
+
+fn write(tab: BrowserTab, letter: Letter, is_by_chart: Bool) {
+  if is_by_chart { tab.click(css("#letter-{Int(letter)}")) } else { tab.press(letter.name) }
+}
+
+test "a word's sentence ends with the latest letter that was left out, and what it lacked" {
+  set_time_limit(120s)
+  var rng = random.new(each(0..3))
+  (tab, careful) = (open_tab("/?word=cowboy"), open_tab("/?word=cowboy", browser: "other"))
+  for _ in 0..4 {
+    // The careful player writes only the letters that were accepted.
+    var reminder = ""
+    for _ in 0..10 {
+      (letter, had) = (Letter.all[rng.below(26)], made(tab))
+      write(tab, letter, rng.below(2) == 0)
+      if made(tab) != had {
+        write(careful, letter, false)
+        expect remark(tab) == remark(careful) + reminder
+      } else if remark(tab).cut_text(" needs ").1 is some(reason) {
+        reminder = " {letter.capital()} was left out for lack of {reason.cut_text(", and").0}."
+      }
+    }
+
+    for player in [tab, careful] { player.press("enter") }
+  }
+}
+
+type Interruption = erase | clear | move_column | swap_halves | hint | new_puzzle | same_puzzle
+
+test "anything else that sets the sentence ends the reminder" {
+  (tab, interruption) = (open_tab("/?word=cowboy"), each(Interruption.all))
+  type_letters(tab, "bzo")
+  expect remark(tab).contains("Z was left out")
+  match interruption {
+    :erase => tab.click("Erase")
+    :clear => tab.click("Clear")
+    :move_column => tab.click(css("#slot-3"))
+    :swap_halves => tab.click("Swap the halves of cell 2")
+    :hint => tab.click("Hint for a twin")
+    :new_puzzle | :same_puzzle => {
+      tab.click("Choose a word")
+      tab.click(if interruption == :new_puzzle { "HAND" } else { css("[aria-current=true]") })
+    }
+  }
+
+  expect not remark(tab).contains("left out")
+  type_letters(tab, "e")
+  expect made(tab).ends_with("E") and not remark(tab).contains("left out")
+}
