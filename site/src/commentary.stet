@@ -1,6 +1,6 @@
 // The sentence under the board. It's also how a screen reader learns what each move did.
 import ./board { Board, Obstacle, Reading }
-import ./braille { Letter }
+import ./braille { Column, Letter }
 import ./dictionary { max_letters, min_letters }
 import ./progress { Hint }
 import ./puzzle { Group, Puzzle, Refusal }
@@ -8,7 +8,10 @@ import ./word { Word }
 import ./wording
 
 pub type Mood = calm | sorry | pleased | triumphant
-pub data Remark { text: Text, mood: Mood = :calm }
+
+// The remark itself holds the letter that was left out, so any other remark ends the reminder.
+pub data Remark { text: Text, mood: Mood = :calm, left_out: LeftOut? = none }
+pub data LeftOut { letter: Letter, lacked: Column }
 
 // `is_new` says that any word on the board hadn't been found before.
 pub fn on_board(board: Board, puzzle: Puzzle, is_new: Bool) -> Remark {
@@ -63,18 +66,32 @@ fn why_not_counted(word: Word, puzzle: Puzzle) -> Text {
 }
 
 pub fn on_obstacle(letter: Letter, obstacle: Obstacle) -> Remark {
-  name = letter.capital()
-  text: Text = match obstacle {
-    :board_is_full => "Every column is in use. Erase a letter or clear the board."
-    :lacks(:blank) => "{name} needs a blank column, and there’s none to spare."
-    :lacks(column) if letter.left == letter.right =>
-      "{name} needs two columns with just the {column.label}, and there aren’t two to spare."
-    :lacks(:full) => "{name} needs a column with all three dots, and there’s none to spare."
-    :lacks(column) =>
-      "{name} needs a column with just the {column.label}, and there’s none to spare."
+  :lacks(lacked) = obstacle else return Remark {
+    text: "Every column is in use. Erase a letter or clear the board.",
+    mood: :sorry,
   }
 
-  Remark { text, mood: :sorry }
+  left_out = LeftOut { letter, lacked }
+  spare: Str = if letter.left == letter.right { "there aren’t two" } else { "there’s none" }
+  Remark {
+    text: "{letter.capital()} needs {left_out.need()}, and {spare} to spare.",
+    mood: :sorry,
+    left_out,
+  }
+}
+
+pub fn Remark.add_reminder(edit self, left_out: LeftOut) {
+  @text += " {left_out.letter.capital()} was left out for lack of {left_out.need()}."
+  @left_out = left_out
+}
+
+fn LeftOut.need(self) -> Text {
+  match @lacked {
+    :blank => "a blank column"
+    _ if @letter.left == @letter.right => "two columns with just the {@lacked.label}"
+    :full => "a column with all three dots"
+    else => "a column with just the {@lacked.label}"
+  }
 }
 
 pub fn on_hint(hint: Hint, group: Group) -> Remark {

@@ -26,7 +26,7 @@ test "a word's sentence ends with the latest letter that was left out, and what 
       }
     }
 
-    for player in [tab, careful] { player.press("enter") }
+    for player in [tab, careful] { player.press("escape") }
   }
 }
 
@@ -51,4 +51,15 @@ test "anything else that sets the sentence ends the reminder" {
   expect not remark(tab).contains("left out")
   type_letters(tab, "e")
   expect made(tab).ends_with("E") and not remark(tab).contains("left out")
+}
+
+test "a long reminder doesn't push the chart from under a finger" {
+  for width in [340, 420, 500, 640, 900, 1280] {
+    tab = open_tab("/", browser: "{width} wide")
+    tab.resize(width, 800)
+    height = tab.bounding_box(css("#board")).height
+    type_letters(tab, "bted")
+    expect remark(tab).ends_with("for lack of a column with just the middle and bottom dots.")
+    expect tab.bounding_box(css("#board")).height == height
+  }
 }

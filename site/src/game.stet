@@ -129,7 +129,9 @@ pub fn write(letter: Letter) {
     return
   }
 
+  left_out = @remark.left_out
   read_board()
+  if left_out is some(latest) { @remark.add_reminder(latest) }
 }
 
 pub fn erase() {

@@ -25,6 +25,19 @@ section {
   text-wrap: balance;
 }
 
+/* In a narrower panel, a remark that has a reminder takes up to four. */
+@container (width < 38rem) {
+  .remark {
+    min-height: 3.9em;
+  }
+}
+
+@container (width < 26rem) {
+  .remark {
+    min-height: 5.2em;
+  }
+}
+
 .sorry .remark {
   color: #ffb3ab;
 }
