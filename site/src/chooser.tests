@@ -1,7 +1,7 @@
 import json
 import test_tabs { BrowserTab, css, open_tab }
 import ./dictionary
-import ./helpers { found, made, spelled, starting_word, type_letters }
+import ./helpers { found, made, press_keys, spelled, starting_word, type_letters }
 import ./progress { Progress }
 import ./puzzle { Puzzle }
 
@@ -39,6 +39,14 @@ test "a word that's unlisted or has no twin is refused, and the game is left alo
   tab.press("escape")
   expect not tab.is_visible("Cut it")
   expect starting_word(tab) == "HAND" and made(tab) == "BE"
+}
+
+test "/, a word and Enter start that word, but the button leaves the field alone" {
+  tab = open_tab("/")
+  press_keys(tab, "/ c o d enter")
+  expect starting_word(tab) == "COD" and tab.count(css("dialog")) == 0 and made(tab) == ""
+  tab.click("Choose a word")
+  expect tab.is_focused("Close") and not tab.is_focused("Your own word")
 }
 
 test "a link opens its word, and a later visit goes on with it" {
