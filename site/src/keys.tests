@@ -209,6 +209,29 @@ test "keys alone cut a word of your own, or a surprise" {
   expect starting_word(tab) != "LIME" and tab.count(css("dialog")) == 0
 }
 
+type Opening = slash | held_slash | click | tap | space | enter
+
+test "the chooser opens in an empty field just when it's opened by /, whatever came before" {
+  set_time_limit(120s)
+  (tab, earlier) = (open_tab("/"), each(Opening.slash, :click))
+  type_letters(tab, "be")
+  for opening in Opening.all.flat_map(later => [earlier, later]) {
+    match opening {
+      :slash => tab.press("/")
+      :held_slash => hold(tab, "/")
+      :click => tab.click("Choose a word")
+      :tap => tab.tap("Choose a word")
+      :space | :enter => tab.press_in("Choose a word", opening.name)
+    }
+
+    expect tab.is_focused(if opening is :slash | :held_slash { "Your own word" } else { "Close" })
+    expect tab.value("Your own word") == ""
+    tab.type("Your own word", "zzz")
+    tab.press("escape")
+    expect tab.count(css("dialog")) == 0 and made(tab) == "BE"
+  }
+}
+
 test "keys alone ask for a shorter word's hint, and a bonus word's" {
   (tab, key) = (open_tab("/"), each("space", "enter"))
   use_by_key(tab, "Hint for a 3-letter word", key)
