@@ -26,7 +26,7 @@ view Page() {
         <p>"Pair the columns afresh to find the words hiding in the same dots."</p>
       </hgroup>
       <button on.click={dialogs.open(:help)}><Icon name={icons.book_open}/>"How to play"</button>
-      <button on.click={dialogs.open(:chooser)}>
+      <button on.click={dialogs.open(:chooser(focuses_field: false))}>
         <Icon name={icons.scissors}/>"Choose a word"
       </button>
     </header>

@@ -7,7 +7,8 @@ import ./modal { Modal }
 import ./shelf { Level }
 import ./word { Word }
 
-pub view Chooser(on.close) {
+// On a phone, focusing the field raises a keyboard over the shelf.
+pub view Chooser(focuses_field: Bool, on.close) {
   var own_word = ""
   var problem: Text? = none
 
@@ -20,6 +21,11 @@ pub view Chooser(on.close) {
     on.close()
   }
 
+  // The / that opened this may still be down.
+  fn ignore_held_shortcut(event: KeyEvent) {
+    if event.key == "/" and event.repeat { event.prevent_default() }
+  }
+
   <Modal title="Choose a word to cut" on.close={on.close()}>
     <form on.submit={choose(@own_word)}>
       <label>
@@ -27,7 +33,9 @@ pub view Chooser(on.close) {
         <input
           autocomplete="off"
           autocapitalize="none"
+          autofocus={focuses_field}
           value={edit @own_word}
+          on.keydown={ignore_held_shortcut(event)}
           on.input={@problem = none}
         />
       </label>

@@ -2,7 +2,7 @@
 import ./chooser { Chooser }
 import ./help { Help }
 
-pub type Kind = chooser | help
+pub type Kind = chooser(focuses_field: Bool) | help
 
 var shown: Kind? = none
 
@@ -12,7 +12,7 @@ pub fn open(kind: Kind) { @shown = kind }
 
 pub view Dialogs() {
   match @shown {
-    some(:chooser) => <Chooser on.close={@shown = none}/>
+    some(:chooser(focuses_field)) => <Chooser focuses_field={focuses_field} on.close={@shown = none}/>
     some(:help) => <Help on.close={@shown = none}/>
     none => {}
   }

@@ -37,7 +37,7 @@ fn run(shortcut: Shortcut, is_repeat: Bool) {
     :erase => game.erase()
     :clear => {}  // The rows have already heard it, through `Escape`.
     :hint => if not is_repeat { game.ask_for_hint(:twins) }  // A hint can't be taken back.
-    :choose => dialogs.open(:chooser)
+    :choose => dialogs.open(:chooser(focuses_field: true))
   }
 }
 
