@@ -1,5 +1,5 @@
 import test_tabs { css, open_tab }
-import ./helpers { click_pieces, dots_drawn, found, press_keys, remark, type_letters }
+import ./helpers { click_pieces, dots_drawn, found, made, press_keys, remark, type_letters }
 
 with test_tabs
 
@@ -134,6 +134,14 @@ test "hints move on as words are found, until there are none left" {
   expect remark(tab) == "Hint: a twin begins with dots 1-2-4-5."
   type_letters(tab, "gain")
   expect tab.is_visible("4 of 4") and not tab.is_visible("Hint for a twin")
+}
+
+test "the hint key says so once every twin is found" {
+  tab = open_tab("/?word=cod")
+  press_keys(tab, "d i m enter m i d ?")
+  expect remark(tab) == "You’ve found every twin."
+  expect made(tab) == "MID" and tab.texts(css(".twins .count")) == ["2 of 2"]
+  expect tab.count(css("#board.triumphant")) == 1
 }
 
 test "a longer word has a heading for each length" {
