@@ -63,3 +63,29 @@ test "a long reminder doesn't push the chart from under a finger" {
     expect tab.bounding_box(css("#board")).height == height
   }
 }
+
+test "the hint key always answers, and with no twin left it changes only the sentence" {
+  set_time_limit(120s)
+  (start, twins) = each(("cod", "mid dim"), ("hand", "goad bend gain bind"), ("voyage", "uphold"))
+  tab = open_tab("/?word={start}")
+  for twin in twins.words() {
+    tab.press("?")
+    expect remark(tab).starts_with("Hint: a twin begins with ")
+    type_letters(tab, twin)
+    tab.press("enter")
+  }
+
+  // These leave the board empty, with a letter refused, and full.
+  for letters in ["", "z", start] {
+    type_letters(tab, letters)
+    (said, shown, saved) = (remark(tab), tab.screen(), tab.stored(:unsent, "half-a-braille-letter"))
+    tab.press("?")
+    expect tab.screen() == shown.replace(said, "You’ve found every twin.")
+    expect tab.stored(:unsent, "half-a-braille-letter") == saved and tab.count(css(".sorry")) == 0
+  }
+
+  // Like any other sentence, it ends the reminder that Z was left out.
+  tab.press("escape")
+  type_letters(tab, "z?e")
+  expect made(tab) == "E" and not remark(tab).contains("left out")
+}
