@@ -99,6 +99,14 @@ pub fn on_hint(hint: Hint, group: Group) -> Remark {
   Remark { text: "Hint: {wording.one_of(group)} {verb} {wording.hinted_cells(hint)}." }
 }
 
+// A word on the board keeps its glow, but this is no complaint.
+pub fn on_all_found(group: Group, mood: Mood) -> Remark {
+  Remark {
+    text: "You’ve found every {wording.noun(group)}.",
+    mood: if mood == :sorry { :calm } else { mood },
+  }
+}
+
 pub fn on_refusal(refusal: Refusal) -> Text {
   match refusal {
     :not_listed =>

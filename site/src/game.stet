@@ -147,5 +147,8 @@ pub fn clear() {
 pub fn ask_for_hint(group: Group) {
   (start, words) = (@puzzle.start, @puzzle.words_in(group))
   @saved.change(progress => progress.extend_hint(start, words))
-  if @record.hint_among(words) is some(hint) { @remark = commentary.on_hint(hint, group) }
+  @remark = match @record.hint_among(words) {
+    some(hint) => commentary.on_hint(hint, group)
+    none => commentary.on_all_found(group, @remark.mood)
+  }
 }

@@ -30,10 +30,12 @@ pub fn hinted_cells(hint: Hint) -> Text {
   hint.word.letters[..hint.shown].map(letter => dots(letter.cell().dots())).join(", then ")
 }
 
-pub fn one_of(group: Group) -> Text {
+pub fn noun(group: Group) -> Text {
   match group {
-    :twins => "a twin"
-    :shorter(letters) => "a {letters}-letter word"
-    :bonus => "a bonus word"
+    :twins => "twin"
+    :shorter(letters) => "{letters}-letter word"
+    :bonus => "bonus word"
   }
 }
+
+pub fn one_of(group: Group) -> Text { "a {noun(group)}" }
