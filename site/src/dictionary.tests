@@ -10,6 +10,13 @@ test "unusual words are marked as rare" {
   expect rare.has("tarn") and not rare.has("lake")
 }
 
+test "words that players have missed are listed" {
+  list = load()
+  for (texts, is_rare) in [("caked daddy inbox mommy", false), ("icily tort wiki", true)] {
+    for entry in entries_in(texts, is_rare: is_rare) { expect list.has(entry) }
+  }
+}
+
 // The words that this might be a form of, as HOPED might be of HOP or HOPE.
 fn possible_bases(word: Str) -> List<Text> {
   stem = ["s", "ed", "ing"].filter_map(ending => word.strip_suffix(ending)).first() else return []

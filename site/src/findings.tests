@@ -156,3 +156,14 @@ test "ROOF counts as a word" {
   type_letters(tab, "roof")
   expect remark(tab) == "Found ROOF! Build on it, or clear the board for another."
 }
+
+test "CAKED counts as an everyday word, and ICILY and WIKI as rare ones" {
+  tab = open_tab("/?word=amazed")
+  type_letters(tab, "caked")
+  expect tab.has_text(css(".tally", showing: "5 letters"), "CAKED")
+  tab.visit("/?word=police")
+  press_keys(tab, "i c i l y enter w i k i")
+  for word in ["ICILY", "WIKI"] {
+    expect tab.has_text(css(".tally", showing: "Bonus words"), word)
+  }
+}
