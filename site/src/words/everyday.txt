@@ -104,7 +104,7 @@ bound bowed bowls boxed boxer boxes brace brags braid brain brake brand brass br
 break breed brews bribe brick bride brief brims brine bring brink brisk broad broke brood brook
 broom broth brown brows brush brute bucks buddy budge buggy bugle build built bulbs bulge bulky
 bulls bully bumps bumpy bunch bunks bunny buoys burly burns burnt burps burst buses bushy busts buyer
-cabin cable cadet cafes caged cages cakes calls calms camel camps canal candy canes canoe capes
+cabin cable cadet cafes caged cages caked cakes calls calms camel camps canal candy canes canoe capes
 cards cared cares cargo carol carry carts carve cases casts catch cater cause caved caves cease
 cedar cello cells cents chain chair chalk champ chant chaos chaps charm chart chase chasm chats
 cheap cheat check cheek cheer chefs chess chest chews chewy chick chief child chili chill chime
@@ -116,7 +116,7 @@ comet comic comma cones cooks cools coped copes coral cords cores corks costs co
 count court cover coves crabs crack craft cramp crams crane crash crate crave crawl craze crazy
 creak cream creed creek creep crept crest crews cribs cried cries crime crisp croak crook crops
 cross crowd crown crows crude cruel crumb crush crust cubes cubic cuffs cuing cults curbs cured
-cures curls curly curry curse curve cuter cycle daily dairy daisy dance dared dares darts dated
+cures curls curly curry curse curve cuter cycle daddy daily dairy daisy dance dared dares darts dated
 dates dawns dazed dazes deals dealt death debts debut decay decks decoy deeds deems delay delta
 delve demon demos denim dense dents depot depth desks deter devil dials diary diced dices diets
 digit dined diner dines dirty disco discs disks ditch dived diver dives dizzy docks dodge doing
@@ -150,7 +150,7 @@ heels hefty heirs hello helms helps hence herbs herds heron hides highs hiked hi
 hinge hints hippo hired hires hitch hives hoard hobby hoist holds holes holly homes honey honks
 honor hoods hooks hoops hoots hoped hopes horns horse hosed hoses hosts hotel hotly hound hours
 house hover howls hulls human humid humor humps hunch hunts hurls hurry hurts husky hutch hyena
-hymns icier icing icons ideal ideas idiom idiot idled idles idols igloo image imply incur index
+hymns icier icing icons ideal ideas idiom idiot idled idles idols igloo image imply inbox incur index
 inept inert infer inlet inner input intro irate irons irony isles issue itchy items ivory jails
 jazzy jeans jeeps jeers jelly jerks jerky jewel joins joint joked joker jokes jolly jolts judge
 juice juicy jumbo jumps jumpy juror kayak keeps kicks kills kilns kilts kinds kings kites kiwis
@@ -166,7 +166,7 @@ mails maize major maker makes males malls manes mango mania manly manor maple ma
 marry marsh masks mason masts match mated mates maybe mayor mazes meals means meant meats meaty
 medal media medic meets melon melts memos mends menus mercy merge merit merry messy metal meter
 metre midst might miles milky mills mimic mince minds mined miner mines minor mints minus mirth
-mists misty mixed mixer mixes moans moats mocks model modem modes moist moles money monks month
+mists misty mixed mixer mixes moans moats mocks model modem modes moist moles mommy money monks month
 moods moody moons moors moose moral mossy motel moths motor motto mould mound mount mourn mouse
 mouth moved moves movie mowed mower muddy mules mummy munch mural murky mushy music musty muted
 mutes myths nails naive naked named names nasal nasty naval nears necks needs needy nerve nests

@@ -34,9 +34,9 @@ sate sawn scab scat scum sear seer semi serf sexy sham shim shod shoo silo silt 
 skit slat slaw slay slew slob sloe slog slop slur snob snot snub sods sops soya spar spec spew spry spud stag
 stat stow stud subs suds suet sulk sumo sump swab swag swig sync taco tads talc tamp tang tare tarn
 taro tarp tars teak teat tech teed teem tees temp tern thee thou thug tics tiff tine toed toga tome toms
-tong toot tosh tote tots tout trod tsar tuna tuns tush tutu twee twit twos tyke typo tyre unto urea
+tong toot tort tosh tote tots tout trod tsar tuna tuns tush tutu twee twit twos tyke typo tyre unto urea
 vale vamp vane veer vend vial vibe vied vies viol visa vise vole wadi wads waft waif ware watt weal
-wean weft weir welt wend wham whee whet whew whey whir whit whiz whoa wimp wisp woad woes woks womb
+wean weft weir welt wend wham whee whet whew whey whir whit whiz whoa wiki wimp wisp woad woes woks womb
 wont woof woos wows wren writ yack yaps yawl yaws yens yeti yews yogi yore yowl yuan yuck yule yurt
 zany zeta zing zits
 
@@ -74,7 +74,7 @@ golfs golly goody goofs goofy goons gored gores gorse gouge gourd grads graft gr
 grope grout gruel guava guile guise gulch gully gumbo gummy guppy gurus gusty gutsy haiku hammy
 harpy harry harts hater heady hefts heist helix henna hertz hewed hexed hexes hicks hilts hoary
 hobos hocks hokey holed homer homey honed hones hooch horde hovel howdy huffs huffy hulks humus hunks
-husks hydra hyped hyper hypes idler idyll iliac imbue impel inane inapt indie infix ingot inked
+husks hydra hyped hyper hypes icily idler idyll iliac imbue impel inane inapt indie infix ingot inked
 inlay inset inter inure ionic iotas irked islet jacks jaded jambs jaunt jests jetty jiffy jilts
 jived jives joist joule joust jowls kaput karat karma kazoo kebab keels kerbs keyed khaki kinks
 kinky kiosk kitty knave knell knoll kooky krill kudos laden lager laity lamer lapel larva lasso
