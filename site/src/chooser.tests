@@ -76,6 +76,19 @@ test "a twin solves the puzzle and offers the next, and the shelf shows how far 
   expect starting_word(tab) == "COWBOY"
 }
 
+test "a find and its star stay on the shelf after the word has left the list" {
+  tab = open_tab("/")
+
+  // Neither is listed, and DNAH has just the columns of HAND.
+  saved = `{"records":{"hand":{"found":["dnah"]},"idea":{"found":["dae"]}}}`
+  tab.store(:unsent, "half-a-braille-letter", saved)
+  tab.reload()
+  type_letters(tab, "bed")
+  expect tab.is_visible("Next puzzle") and tab.texts(css(".twins .count")) == ["0 of 4"]
+  tab.click("Choose a word")
+  expect tab.is_visible("HAND ★ Solved") and tab.is_visible("IDEA 1 found")
+}
+
 test "a surprise is a different word" {
   tab = open_tab("/")
   tab.click("Choose a word")
