@@ -85,3 +85,19 @@ test "whatever two tabs do, each shows just the finds and hints of its puzzle" {
     }
   }
 }
+
+test "Surprise me leaves a puzzle's finds, star and hints as they were" {
+  tab = open_tab("/")
+  type_letters(tab, "goad")
+  for control in ["Hint for a 3-letter word", "Choose a word", "Surprise me", "Choose a word"] {
+    tab.click(control)
+  }
+
+  tab.click(css(".choice", showing: "HAND"))
+  for _ in 0..2 {
+    expect starting_word(tab) == "HAND" and found(tab) == ["GOAD"]
+    expect tab.is_visible("★ Solved! You used all 8 columns.")
+    expect tab.count(css(".tally:nth-of-type(2) .hint .glyph")) == 1
+    tab.reload()
+  }
+}
