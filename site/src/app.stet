@@ -7,6 +7,7 @@ import ./alphabet { Alphabet }
 import ./board { Board }
 import ./dialogs { Dialogs }
 import ./findings { Findings }
+import ./game
 import ./keys
 import ./play_area { PlayArea }
 import ./progress { Progress }
@@ -16,6 +17,10 @@ import ./puzzle { Puzzle }
 claim before Progress.add_found(_, _, word) {
   Board.word returned some(word) and Puzzle.judge(word: word) returned some(_)
 }
+
+// Whatever a handler does, it stores things only by `game.save`, which calls a method of Progress.
+// No such method loses a find, a hint or a star.
+claim never uses Storage.set except [game.save]
 
 view Page() {
   <div class="page" on.keydown={keys.press(event)}>

@@ -12,7 +12,10 @@ pub fn open(kind: Kind) { @shown = kind }
 
 pub view Dialogs() {
   match @shown {
-    some(:chooser(focuses_field)) => <Chooser focuses_field={focuses_field} on.close={@shown = none}/>
+    some(:chooser(focuses_field)) => <Chooser
+      focuses_field={focuses_field}
+      on.close={@shown = none}
+    />
     some(:help) => <Help on.close={@shown = none}/>
     none => {}
   }

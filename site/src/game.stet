@@ -1,12 +1,12 @@
 // The game that's being played. Views read it, and change it only by the functions here.
 import router
-import storage
+import storage { slot }
 import widgets/toasts
 import ./board { Board }
 import ./braille { Letter }
 import ./commentary
 import ./dictionary
-import ./progress { Progress }
+import ./progress { News, Progress }
 import ./puzzle { Group, Puzzle, Refusal }
 import ./shelf
 import ./word { Word }
@@ -30,6 +30,9 @@ pub live history = @saved.value
 
 // What's proved of a board and its starting word holds in the game only while these two agree.
 tested claim @board.pieces == @puzzle.start.columns()
+
+// Nothing else may write to the browser's storage, by a claim in app.stet.
+fn save(start: Word, news: News) { @saved.change(progress => progress.note(start, news)) }
 
 fn puzzle_for(text: Str) -> Puzzle {
   Puzzle(Word.read(text.trim()) else fail Refusal.not_listed, @word_list)
@@ -85,7 +88,7 @@ task follow_address {
 
   playing = @puzzle.start
   router.replace("?word={playing.text()}")
-  @saved.change(progress => progress.set_last_played(playing))
+  save(playing, :played)
 }
 
 // A word counts as soon as it's on the board, so every move ends here.
@@ -94,7 +97,7 @@ fn read_board() {
   var is_new = false
   if @board.word() is some(word) and @puzzle.judge(word) is not none {
     is_new = not @record.has_found(word)
-    @saved.change(progress => progress.add_found(start, word))
+    save(start, :found(word))
   }
 
   @remark = commentary.on_board(@board, @puzzle, is_new)
@@ -146,7 +149,7 @@ pub fn clear() {
 
 pub fn ask_for_hint(group: Group) {
   (start, words) = (@puzzle.start, @puzzle.words_in(group))
-  @saved.change(progress => progress.extend_hint(start, words))
+  save(start, :hinted(words))
   @remark = match @record.hint_among(words) {
     some(hint) => commentary.on_hint(hint, group)
     none => commentary.on_all_found(group, @remark.mood)

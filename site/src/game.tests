@@ -1,6 +1,7 @@
+import json
 import random
 import test_tabs { BrowserTab, css, open_blank_tab, open_tab }
-import ./helpers { found, starting_word, type_letters }
+import ./helpers { found, press_keys, spelled, starting_word, type_letters }
 
 with test_tabs
 
@@ -99,5 +100,51 @@ test "Surprise me leaves a puzzle's finds, star and hints as they were" {
     expect tab.is_visible("★ Solved! You used all 8 columns.")
     expect tab.count(css(".tally:nth-of-type(2) .hint .glyph")) == 1
     tab.reload()
+  }
+}
+
+// The names of the buttons that Tab stops at.
+fn buttons_in_reach(tab: BrowserTab) -> Set<Text> {
+  var names = Set<Text>()
+  for _ in 0..tab.count(css("button:not([tabindex='-1'])")) {
+    tab.press("tab")
+    if tab.count(css("button:focus")) == 1 { names.add(tab.name_of(css(":focus"))) }
+  }
+
+  names
+}
+
+fn open_hand_with_a_letter(tab: BrowserTab, dialog: Str?) {
+  tab.visit("/?word=hand")
+  tab.press("b")
+  if dialog is some(opener) { tab.click(opener) }
+}
+
+// This names only the buttons that open a dialog, so it covers one that's added later.
+test "no button or key takes away a find, a hint or a star, in this puzzle or another" {
+  set_time_limit(120s)
+  dialog: Str? = each(none, "How to play", "Choose a word")
+  tab = open_blank_tab()
+
+  // Each has a twin, and the word that ? hints at first.
+  earned = [("idea", "each", "ache"), ("voyage", "uphold", "uphold"), ("hand", "goad", "bend")]
+  for (start, twin, _) in earned {
+    tab.visit("/?word={start}")
+    type_letters(tab, "?{twin}")
+  }
+
+  open_hand_with_a_letter(tab, dialog)
+  buttons = buttons_in_reach(tab)
+  expect not buttons.is_empty()
+  for button in buttons {
+    open_hand_with_a_letter(tab, dialog)
+    tab.click(button)
+    press_keys(tab, "escape e backspace ? enter")
+    stored = json.decode<Progress>(tab.stored(:unsent, storage_key) else "")
+    for (start, twin, hinted) in earned {
+      kept = stored.record_for(spelled(start))
+      expect kept.found.has(twin) and kept.letters_hinted.has(hinted)
+      expect stored.has_solved(spelled(start))
+    }
   }
 }

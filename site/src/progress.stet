@@ -9,13 +9,27 @@ Record is Json
 // The records are keyed by their starting words. They're private, so only the methods here edit
 // them.
 pub type Progress { records: Map<Text, Record> = Map(), pub readonly last_played: Text = "" }
-  claim every method { loses_no_find(old self, self) }
+  claim every method {
+    loses_no_find(old self, self) and loses_no_hint(old self, self)
+  }
+  claim every method {
+    every puzzle: Word { not (old self).has_solved(puzzle) or @has_solved(puzzle) }
+  }
 
 pub Progress is Json
 
 spec fn loses_no_find(was: Progress, now: Progress) -> Bool {
   every start, earlier in was.records {
     now.records.get(start) is some(later) and every text in earlier.found { later.found.has(text) }
+  }
+}
+
+// A hint can't show more letters than its word has, whatever number was saved.
+spec fn loses_no_hint(was: Progress, now: Progress) -> Bool {
+  every start, earlier in was.records {
+    now.records.get(start) is some(later) and every text, asked in earlier.letters_hinted {
+      later.letters_hinted.get(text) is some(shown) and shown >= min(asked, text.size)
+    }
   }
 }
 
@@ -31,7 +45,18 @@ pub fn Progress.record_for(self, start: Word) -> Record {
   @records.get(start.text()) else Record {}
 }
 
-pub fn Progress.set_last_played(edit self, start: Word) { @last_played = start.text() }
+// What the game has to save about a puzzle.
+pub type News = played | found(Word) | hinted(among: List<Word>)
+
+pub fn Progress.note(edit self, start: Word, news: News) {
+  match news {
+    :played => @set_last_played(start)
+    :found(word) => @add_found(start, word)
+    :hinted(words) => @extend_hint(start, words)
+  }
+}
+
+fn Progress.set_last_played(edit self, start: Word) { @last_played = start.text() }
 
 pub fn Progress.has_solved(self, start: Word) -> Bool {
   claim result == any text in @record_for(start).found {
