@@ -148,3 +148,15 @@ test "no button or key takes away a find, a hint or a star, in this puzzle or an
     }
   }
 }
+
+test "a six-letter twin solves its puzzle and no other, for good" {
+  tab = open_tab("/?word=voyage")
+  type_letters(tab, "uphold")
+  for _ in 0..2 {
+    expect tab.texts(css(".twins .count")) == ["1 of 1"] and tab.is_visible("Next puzzle")
+    tab.reload()
+  }
+
+  tab.click("Choose a word")
+  expect tab.texts(css(".choice.solved")) == ["VOYAGE ★ Solved"]
+}
