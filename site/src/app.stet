@@ -5,6 +5,7 @@ import widgets/toasts
 import widgets/tooltips
 import ./alphabet { Alphabet }
 import ./board { Board }
+import ./commentary
 import ./dialogs { Dialogs }
 import ./findings { Findings }
 import ./game
@@ -13,9 +14,20 @@ import ./play_area { PlayArea }
 import ./progress { Progress }
 import ./puzzle { Puzzle }
 
-// Whatever a handler does, it saves a find only if the board spelled it and the puzzle accepted it.
-claim before Progress.add_found(_, _, word) {
-  Board.word returned some(word) and Puzzle.judge(word: word) returned some(_)
+// Whatever a handler does, it saves a find only if the board spelled it, and only under the puzzle
+// that accepted it.
+claim before Progress.add_found(_, start, word) {
+  Board.word returned some(word)
+    and any Puzzle.judge(puzzle, judged) returned some(_) {
+      puzzle.start == start and judged == word
+    }
+}
+
+// By the time that a move's sentence is made, any answer on the board has been added to its puzzle.
+claim before commentary.on_board(board, puzzle, _) {
+  if board.word() is some(word) and puzzle.judge(word) is not none {
+    Progress.add_found(_, puzzle.start, word) returned _
+  }
 }
 
 // Whatever a handler does, it stores things only by `game.save`, which calls a method of Progress.

@@ -31,6 +31,11 @@ pub live history = @saved.value
 // What's proved of a board and its starting word holds in the game only while these two agree.
 tested claim @board.pieces == @puzzle.start.columns()
 
+// No move leaves an answer on the board without counting it.
+tested claim if @board.word() is some(word) and @puzzle.judge(word) is not none {
+  @record.has_found(word)
+}
+
 // Nothing else may write to the browser's storage, by a claim in app.stet.
 fn save(start: Word, news: News) { @saved.change(progress => progress.note(start, news)) }
 
@@ -93,14 +98,15 @@ task follow_address {
 
 // A word counts as soon as it's on the board, so every move ends here.
 fn read_board() {
-  start = @puzzle.start
+  // The prover allows for a save changing any var, so app.stet's claim needs these read just once.
+  (shown, playing) = (@board, @puzzle)
   var is_new = false
-  if @board.word() is some(word) and @puzzle.judge(word) is not none {
+  if shown.word() is some(word) and playing.judge(word) is not none {
     is_new = not @record.has_found(word)
-    save(start, :found(word))
+    save(playing.start, :found(word))
   }
 
-  @remark = commentary.on_board(@board, @puzzle, is_new)
+  @remark = commentary.on_board(shown, playing, is_new)
 }
 
 // Moves a piece down to the first gap, or back up if it's already been used.

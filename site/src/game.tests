@@ -1,7 +1,7 @@
 import json
 import random
 import test_tabs { BrowserTab, css, open_blank_tab, open_tab }
-import ./helpers { found, press_keys, spelled, starting_word, type_letters }
+import ./helpers { click_pieces, found, press_keys, spelled, starting_word, type_letters }
 
 with test_tabs
 
@@ -159,4 +159,57 @@ test "a six-letter twin solves its puzzle and no other, for good" {
 
   tab.click("Choose a word")
   expect tab.texts(css(".choice.solved")) == ["VOYAGE ★ Solved"]
+}
+
+type Way = keys | chart | clicks | drag | swap | erase
+
+// Spells the word on an empty board, in such a way that this kind of move is the last.
+fn spell(tab: BrowserTab, start: Word, word: Word, way: Way) {
+  var plan = Board(start)
+  for letter in word.letters { plan.write(letter) }
+  pieces = plan.slots.filter_map(piece => piece).map(piece => Int(piece))
+  last = pieces.size - 1
+  match way {
+    :keys => type_letters(tab, word.text())
+    :chart => for letter in word.letters { tab.click(css("#letter-{Int(letter)}")) }
+    :clicks => click_pieces(tab, pieces)
+    :drag => {
+      click_pieces(tab, pieces[..last])
+      tab.drag(css("#piece-{pieces[last]}"), css("#slot-{last}"))
+    }
+    :swap => {
+      click_pieces(tab, pieces[..last - 1] + [pieces[last], pieces[last - 1]])
+      tab.click("Swap the halves of cell {word.letters.size}")
+    }
+    :erase => {
+      // A twin leaves no column to erase, so it's only clicked.
+      spare = List.filled_by(plan.slots.size, i => i).first_where(piece => not pieces.has(piece))
+      if spare is some(piece) {
+        tab.drag(css("#piece-{piece}"), css("#slot-{plan.slots.size - 1}"))
+      }
+
+      click_pieces(tab, pieces)
+      if spare is not none { tab.press("backspace") }
+    }
+  }
+}
+
+test "an answer under any heading is saved under its puzzle, whichever move finishes it" {
+  set_time_limit(120s)
+  (tab, way) = (open_blank_tab(), each(Way.all))
+  list = dictionary.load()
+  starts: Str = if way == :keys { "bet hand beach voyage" } else { "voyage" }
+  for text in starts.words() {
+    tab.visit("/?word={text}")
+    playing = Puzzle(spelled(text), list)
+    for group in playing.groups() {
+      word = playing.words_in(group)[0]
+      spell(tab, playing.start, word, way)
+      expect tab.texts(css(".found.current")) == [word.capitals()]
+      stored = json.decode<Progress>(tab.stored(:unsent, storage_key) else "")
+      expect Set.of(stored.record_for(playing.start).found)
+        == Set.of(found(tab).map(shown => shown.lower_ascii()))
+      tab.press("escape")
+    }
+  }
 }
