@@ -1,6 +1,6 @@
 // The game that's being played. Views read it, and change it only by the functions here.
 import router
-import storage { slot }
+import storage
 import widgets/toasts
 import ./board { Board }
 import ./braille { Letter }
