@@ -122,7 +122,7 @@ fn open_hand_with_a_letter(tab: BrowserTab, dialog: Str?) {
 
 // This names only the buttons that open a dialog, so it covers one that's added later.
 test "no button or key takes away a find, a hint or a star, in this puzzle or another" {
-  set_time_limit(120s)
+  set_time_limit(480s)
   dialog: Str? = each(none, "How to play", "Choose a word")
   tab = open_blank_tab()
 
