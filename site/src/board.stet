@@ -6,7 +6,12 @@ import ./word { Word, twin_exactly_when_as_long }
 part proofs/board
 
 // The slots hold only the pieces' numbers, so no move has a way to flip a column.
-pub type Board { pub readonly pieces: List<Column>, pub readonly slots: List<Size?> }
+pub type Board {
+  pub readonly pieces: List<Column>,
+  pub readonly slots: List<Size?>,
+  pub readonly is_practice: Bool,
+  covered: List<Bool>,  // For each cell, whether a letter in it is unread.
+}
   claim @slots.size == @pieces.size
   claim @slots.size % 2 == 0
   claim every slot in @slots {
@@ -16,13 +21,62 @@ pub type Board { pub readonly pieces: List<Column>, pub readonly slots: List<Siz
   claim every i, first in @slots {
     every j, second in @slots { i == j or first is none or first != second }
   }
+  claim 2 * @covered.size == @slots.size
+  // With practice off, every letter shows.
+  claim @is_practice or every is_covered in @covered { not is_covered }
+  // This holds of every move, including one that's added later.
+  claim every pub method except [set_practice] { covers_just_new_letters(old self, self) }
 
-pub fn Board.new(start: Word) -> Board {
+spec fn holds(board: Board, cell: Size, letter: Letter) -> Bool {
+  board.column_in(2 * cell) == letter.left and board.column_in(2 * cell + 1) == letter.right
+}
+
+spec fn holds_a_letter(board: Board, cell: Size) -> Bool {
+  any letter: Letter { holds(board, cell, letter) }
+}
+
+spec fn is_unread(board: Board, cell: Size) -> Bool {
+  board.covered[cell] and holds_a_letter(board, cell)
+}
+
+// In practice, a letter is unread if either half of its cell has changed. The rest stay as they
+// were.
+spec fn covers_just_new_letters(was: Board, now: Board) -> Bool {
+  now.is_practice == was.is_practice
+    and now.slots.size == was.slots.size
+    and every cell in 0..now.covered.size {
+      is_same = now.slots[2 * cell] == was.slots[2 * cell]
+        and now.slots[2 * cell + 1] == was.slots[2 * cell + 1]
+      is_unread(now, cell)
+        == if is_same {
+          is_unread(was, cell)
+        } else {
+          now.is_practice and holds_a_letter(now, cell)
+        }
+    }
+}
+
+pub fn Board.new(start: Word, is_practice: Bool = false) -> Board {
   claim result.pieces == start.columns()
-  claim result.is_empty()
+  claim result.is_empty() and result.is_practice == is_practice
 
   pieces = start.columns()
-  Board { slots: List.filled(pieces.size, none), pieces }
+  Board {
+    slots: List.filled(pieces.size, none),
+    pieces,
+    is_practice,
+    covered: List.filled(start.letters.size, false),
+  }
+}
+
+pub fn Board.set_practice(edit self, is_on: Bool) {
+  claim @is_practice == is_on and @pieces == old @pieces and @slots == old @slots
+  claim every cell in 0..@covered.size {
+    is_unread(self, cell) == (is_on and is_unread(old self, cell))
+  }
+
+  if not is_on { @covered.fill(false) }
+  @is_practice = is_on
 }
 
 pub fn Board.is_empty(self) -> Bool {
@@ -64,7 +118,15 @@ pub fn Board.put(edit self, piece: Size, slot: Size) {
     other == slot or @slots[other] == if was == piece { (old @slots)[slot] } else { was }
   }
 
-  if @slot_of(piece) is some(from) { @slots.swap(from, slot) } else { @slots[slot] = piece }
+  if @slot_of(piece) is some(from) {
+    if from == slot { return }
+    @slots.swap(from, slot)
+    @covered[from / 2] = @is_practice
+  } else {
+    @slots[slot] = piece
+  }
+
+  @covered[slot / 2] = @is_practice
 }
 
 pub fn Board.take_out(edit self, slot: Size) {
@@ -88,6 +150,7 @@ pub fn Board.swap_halves(edit self, cell: Size) {
   claim differ_only_in(cell, self, old self)
 
   @slots.swap(2 * cell, 2 * cell + 1)
+  @covered[cell] = @is_practice
 }
 
 fn Board.empty_cell(edit self, cell: Size) {
@@ -147,7 +210,7 @@ pub fn Board.write(edit self, letter: Letter) {
   claim if fails { identical(self, old self) }
   claim succeeds == has_room_and_pieces(old self, letter)
   claim if succeeds and (old self).first_gap() is some(gap) {
-    @read(gap / 2) == :letter(letter) and differ_only_in(gap / 2, self, old self)
+    holds(self, gap / 2, letter) and differ_only_in(gap / 2, self, old self)
   }
 
   // The reason for a refusal is true.
@@ -178,25 +241,27 @@ pub fn Board.can_write(self, letter: Letter) -> Bool {
   true
 }
 
-// What's in one of the new cells.
-pub type Reading = empty | half | no_letter(Cell) | letter(Letter)
+// What's shown of one of the new cells. An unread one gives only its dots.
+pub type Reading = empty | half | no_letter(Cell) | unread(Cell) | letter(Letter)
 
 pub fn Board.read(self, cell: Size) -> Reading {
   claim every letter: Letter {
-    (result == :letter(letter))
-      == (@column_in(2 * cell) == letter.left and @column_in(2 * cell + 1) == letter.right)
+    (result == :letter(letter)) == (holds(self, cell, letter) and not is_unread(self, cell))
   }
+
+  claim (result is :unread(_)) == is_unread(self, cell)
 
   spec filled = Int(@slots[2 * cell] is not none) + Int(@slots[2 * cell + 1] is not none)
   claim (result == :empty) == (filled == 0) and (result == :half) == (filled == 1)
-  claim if result is :no_letter(stray) {
-    @column_in(2 * cell) == stray.left and @column_in(2 * cell + 1) == stray.right
+  claim if result is :no_letter(shown) | :unread(shown) {
+    @column_in(2 * cell) == shown.left and @column_in(2 * cell + 1) == shown.right
   }
 
   match (@column_in(2 * cell), @column_in(2 * cell + 1)) {
     (some(left), some(right)) => {
       pair = Cell { left, right }
-      if pair.letter() is some(letter) { :letter(letter) } else { :no_letter(pair) }
+      letter = pair.letter() else return :no_letter(pair)
+      if @covered[cell] { :unread(pair) } else { :letter(letter) }
     }
     (none, none) => :empty
     else => :half
@@ -210,9 +275,10 @@ pub fn Board.readings(self) -> List<Reading> {
   List.filled_by(@slots.size / 2, cell => @read(cell))
 }
 
-// The letter that a spare piece would finish, if it were put in the first gap.
+// The letter that a spare piece would finish, if it were put in the first gap. In practice that
+// letter would be unread, so there's none.
 pub fn Board.preview(self, piece: Size) -> Letter? {
-  claim if @slot_of(piece) is none and @first_gap() is some(at) {
+  claim if not @is_practice and @slot_of(piece) is none and @first_gap() is some(at) {
     every made: Letter {
       (result == made)
         == if at % 2 == 0 {
@@ -247,15 +313,19 @@ spec fn spells_from(board: Board, first_cell: Int, word: Word) -> Bool {
   }
 }
 
-// The board spells a word if it holds one unbroken run of letters, and nothing else.
+spec fn is_all_read(board: Board) -> Bool {
+  every cell in 0..board.covered.size { not is_unread(board, cell) }
+}
+
+// The board spells a word if it holds one unbroken run of letters, none unread, and nothing else.
 pub fn Board.word(self) -> Word? {
   claim if result is some(word) {
-    any cell in 0..@slots.size { spells_from(self, cell, word) }
+    is_all_read(self) and any cell in 0..@slots.size { spells_from(self, cell, word) }
   }
 
   claim every word: Word {
     every cell in 0..@slots.size {
-      if spells_from(self, cell, word) { result == word }
+      if is_all_read(self) and spells_from(self, cell, word) { result == word }
     }
   }
 

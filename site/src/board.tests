@@ -94,3 +94,47 @@ test "a word can be written for just as long as it fits" (start: Word, letters: 
     }
   }
 }
+
+fn unread_cells(board: Board) -> List<Int> {
+  List
+    .filled_by(board.slots.size / 2, cell => Int(cell))
+    .filter(cell => board.read(cell) is :unread(_))
+}
+
+fn practice_with(start: Str, shown: Str) -> Board {
+  var board = board_with(start, shown)
+  board.set_practice(true)
+  board
+}
+
+test "in practice a new letter is unread, and holds back the word until practice is turned off" {
+  var board = practice_with("hand", "be")
+  board.put(6, 4)
+  expect unread_cells(board).is_empty() and board.preview(7) is none
+  board.put(7, 5)
+  expect board.readings() == [:letter(:b), :letter(:e), :unread(Letter.d.cell()), :empty]
+  expect board.word() is none
+  board.set_practice(false)
+  expect board.word() == spelled("bed")
+  board.set_practice(true)
+  expect board.word() == spelled("bed")
+}
+
+test "two columns that change places leave both cells unread, even if they look the same" {
+  var board = practice_with("hand", "bed")
+  board.put(2, 2)
+  expect unread_cells(board).is_empty()
+  board.put(2, 4)
+  expect unread_cells(board) == [1, 2]
+  board.take_out(2)
+  expect unread_cells(board) == [2] and board.read(1) == :half
+}
+
+test "swapping a cell's halves leaves it unread if it's then a letter, even the same one" {
+  var board = practice_with("hand", "cb")
+  board.swap_halves(0)
+  board.swap_halves(1)
+  expect unread_cells(board) == [0] and board.read(1) is :no_letter(_)
+  board.swap_halves(1)
+  expect unread_cells(board) == [0, 1]
+}

@@ -18,6 +18,12 @@ pub fn on_board(board: Board, puzzle: Puzzle, is_new: Bool) -> Remark {
   if board.word() is some(word) { return on_word(word, puzzle, is_new) }
   readings = board.readings()
   for i, reading in readings {
+    if reading is :unread(cell) {
+      return Remark { text: "Cell {i + 1} has {wording.dots(cell.dots())}. Which letter is it?" }
+    }
+  }
+
+  for i, reading in readings {
     if reading is :no_letter(cell) {
       return Remark {
         text: "Cell {i + 1} has {wording.dots(cell.dots())}, which isn’t a letter.",
@@ -29,8 +35,9 @@ pub fn on_board(board: Board, puzzle: Puzzle, is_new: Bool) -> Remark {
   if readings.find(Reading.half) is some(i) {
     Remark { text: "Cell {i + 1} has half a letter. Choose its other half." }
   } else if board.is_empty() {
+    or_type: Str = if board.is_practice { "" } else { ", or just type" }
     Remark {
-      text: "{puzzle.start.capitals()} is cut into {board.pieces.size} columns. Choose two to make a letter, or just type.",
+      text: "{puzzle.start.capitals()} is cut into {board.pieces.size} columns. Choose two to make a letter{or_type}.",
     }
   } else {
     Remark { text: "There’s a gap between your letters." }

@@ -41,6 +41,22 @@
   color: #ff9d94;
 }
 
+/* An empty box, for the letter that's still to be named. */
+.unread {
+  width: 0.8em;
+  margin-inline: auto;
+  border-radius: 0.15em;
+  background: #fff2;
+  box-shadow: inset 0 0 0 2px var(--chalk);
+  color: transparent;
+  scale: 1 0.9;
+}
+
+/* The leftmost is the one that's asked for. */
+li:has(.unread) ~ li .unread {
+  opacity: 0.45;
+}
+
 .swap {
   position: absolute;
   top: 0;

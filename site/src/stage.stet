@@ -32,6 +32,11 @@ view Caption(reading: Reading) {
       <b class="stray">"?"</b>
       <small>{wording.dots(cell.dots())}</small>
     }
+    :unread(cell) => {
+      <b class="unread" aria-hidden="true">"_"</b>
+      <span class="sr-only">"unread, "</span>
+      <small>{wording.dots(cell.dots())}</small>
+    }
     :letter(letter) => {
       <b>{letter.capital()}</b>
       <small>{wording.dots(letter.cell().dots())}</small>
