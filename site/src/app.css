@@ -21,6 +21,13 @@ header button:hover {
   background: var(--key-hover);
 }
 
+header label {
+  align-items: center;
+  padding: 0.4rem 0.25rem;
+  font-weight: 500;
+  cursor: pointer;
+}
+
 hgroup {
   flex: 1 1 16rem;
 }

@@ -42,6 +42,15 @@ view Page() {
         <h1>"Half a Braille Letter"</h1>
         <p>"Pair the columns afresh to find the words hiding in the same dots."</p>
       </hgroup>
+      <label>
+        <input
+          type="checkbox"
+          role="switch"
+          checked={game.board.is_practice}
+          on.change={game.set_practice(checked)}
+        />
+        "Practice"
+      </label>
       <button on.click={dialogs.open(:help)}><Icon name={icons.book_open}/>"How to play"</button>
       <button on.click={dialogs.open(:chooser(focuses_field: false))}>
         <Icon name={icons.scissors}/>"Choose a word"

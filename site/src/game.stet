@@ -13,6 +13,7 @@ import ./word { Word }
 
 const first_word = "hand"
 const storage_key = "half-a-braille-letter"
+const switch_key = "half-a-braille-letter-practice"
 
 live word_list = dictionary.load()
 
@@ -20,8 +21,12 @@ live word_list = dictionary.load()
 live saved_earlier = storage.slot(storage_key, Progress())
 live saved = storage.slot(storage_key, @saved_earlier.value, area: :unsent)
 
+// Practice has keys of its own, since a tab with an earlier version drops fields that it doesn't
+// know.
+live saved_switch = storage.slot(switch_key, false, area: :unsent)
+
 pub var puzzle = first_puzzle()
-pub var board = Board(@puzzle.start)
+pub var board = Board(@puzzle.start, is_practice: @saved_switch.value)
 pub var remark = commentary.on_board(@board, @puzzle, false)
 
 pub live record = @saved.value.record_for(@puzzle.start)
@@ -36,8 +41,15 @@ tested claim if @board.word() is some(word) and @puzzle.judge(word) is not none 
   @record.has_found(word)
 }
 
+type Change = progress(start: Word, news: News) | switch(is_on: Bool)
+
 // Nothing else may write to the browser's storage, by a claim in app.stet.
-fn save(start: Word, news: News) { @saved.change(progress => progress.note(start, news)) }
+fn save(change: Change) {
+  match change {
+    :progress(start, news) => @saved.change(progress => progress.note(start, news))
+    :switch(is_on) => @saved_switch.set(is_on)
+  }
+}
 
 fn puzzle_for(text: Str) -> Puzzle {
   Puzzle(Word.read(text.trim()) else fail Refusal.not_listed, @word_list)
@@ -93,17 +105,17 @@ task follow_address {
 
   playing = @puzzle.start
   router.replace("?word={playing.text()}")
-  save(playing, :played)
+  save(:progress(playing, :played))
 }
 
-// A word counts as soon as it's on the board, so every move ends here.
+// A word counts as soon as it's on the board with no cell unread, so every move ends here.
 fn read_board() {
   // The prover allows for a save changing any var, so app.stet's claim needs these read just once.
   (shown, playing) = (@board, @puzzle)
   var is_new = false
   if shown.word() is some(word) and playing.judge(word) is not none {
     is_new = not @record.has_found(word)
-    save(playing.start, :found(word))
+    save(:progress(playing.start, :found(word)))
   }
 
   @remark = commentary.on_board(shown, playing, is_new)
@@ -149,13 +161,25 @@ pub fn erase() {
 }
 
 pub fn clear() {
-  @board = Board(@puzzle.start)
+  @board = Board(@puzzle.start, is_practice: @board.is_practice)
   read_board()
+}
+
+pub fn set_practice(is_on: Bool) { save(:switch(is_on)) }
+
+// The saved switch also changes when another tab turns it, or when it comes back after a crash.
+task follow_switch {
+  restart on @saved_switch.value
+
+  if @board.is_practice != @saved_switch.value {
+    @board.set_practice(@saved_switch.value)
+    read_board()
+  }
 }
 
 pub fn ask_for_hint(group: Group) {
   (start, words) = (@puzzle.start, @puzzle.words_in(group))
-  save(start, :hinted(words))
+  save(:progress(start, :hinted(words)))
   @remark = match @record.hint_among(words) {
     some(hint) => commentary.on_hint(hint, group)
     none => commentary.on_all_found(group, @remark.mood)

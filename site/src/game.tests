@@ -1,17 +1,11 @@
 import json
 import random
 import test_tabs { BrowserTab, css, open_blank_tab, open_tab }
-import ./helpers { click_pieces, found, press_keys, spelled, starting_word, type_letters }
+import ./helpers {
+  click_pieces, crash_and_reopen, found, press_keys, spelled, starting_word, type_letters,
+}
 
 with test_tabs
-
-// A browser that's killed can undo a minute of saves to :local, which here is all of them.
-fn crash_and_reopen(tab: BrowserTab) -> BrowserTab {
-  for key in tab.stored_keys(:local) { tab.store(:local, key, none, is_heard: false) }
-  address = tab.address()
-  tab.close()
-  open_tab(address)
-}
 
 test "a puzzle that was just solved is still solved after the browser crashes" {
   tab = open_tab("/")
@@ -103,12 +97,14 @@ test "Surprise me leaves a puzzle's finds, star and hints as they were" {
   }
 }
 
-// The names of the buttons that Tab stops at.
+// The names of the buttons and switches that Tab stops at.
 fn buttons_in_reach(tab: BrowserTab) -> Set<Text> {
   var names = Set<Text>()
-  for _ in 0..tab.count(css("button:not([tabindex='-1'])")) {
+  for _ in 0..tab.count(css("button:not([tabindex='-1']), [role=switch]")) {
     tab.press("tab")
-    if tab.count(css("button:focus")) == 1 { names.add(tab.name_of(css(":focus"))) }
+    if tab.count(css("button:focus, [role=switch]:focus")) == 1 {
+      names.add(tab.name_of(css(":focus")))
+    }
   }
 
   names
@@ -116,6 +112,7 @@ fn buttons_in_reach(tab: BrowserTab) -> Set<Text> {
 
 fn open_hand_with_a_letter(tab: BrowserTab, dialog: Str?) {
   tab.visit("/?word=hand")
+  if tab.is_checked("Practice") { tab.click("Practice") }
   tab.press("b")
   if dialog is some(opener) { tab.click(opener) }
 }

@@ -1,4 +1,4 @@
-import test_tabs { BrowserTab, css, role }
+import test_tabs { BrowserTab, css, open_tab, role }
 import ./word { Word }
 
 pub fn spelled(text: Str) -> Word {
@@ -35,4 +35,27 @@ pub fn dots_drawn(tab: BrowserTab, glyph: Str) -> List<Int> {
     (x, y) = (if dot <= 3 { 5 } else { 15 }, 5 + 10 * ((dot - 1) % 3))
     tab.count(css("{glyph} .raised[cx='{x}'][cy='{y}']")) == 1
   })
+}
+
+// A browser that's killed can undo a minute of saves to :local, which here is all of them.
+pub fn crash_and_reopen(tab: BrowserTab) -> BrowserTab {
+  for key in tab.stored_keys(:local) { tab.store(:local, key, none, is_heard: false) }
+  address = tab.address()
+  tab.close()
+  open_tab(address)
+}
+
+pub fn open_in_practice(start: Str) -> BrowserTab {
+  tab = open_tab("/?word={start}")
+  tab.click("Practice")
+  tab
+}
+
+// These are numbered from 1, as their labels are.
+pub fn click_columns(tab: BrowserTab, columns: [Int]) {
+  click_pieces(tab, columns.map(column => column - 1))
+}
+
+pub fn is_glowing(tab: BrowserTab) -> Bool {
+  tab.count(css(".triumphant, .pleased, .found.current")) > 0
 }

@@ -34,7 +34,7 @@ view Caption(reading: Reading) {
     }
     :unread(cell) => {
       <b class="unread" aria-hidden="true">"_"</b>
-      <span class="sr-only">"unread, "</span>
+      <span class="sr-only">"unread"</span>
       <small>{wording.dots(cell.dots())}</small>
     }
     :letter(letter) => {

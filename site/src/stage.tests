@@ -1,5 +1,8 @@
 import test_tabs { css, open_tab, role, wait }
-import ./helpers { click_pieces, found, made, press_keys, tooltip, type_letters }
+import ./helpers {
+  click_columns, click_pieces, found, made, open_in_practice, remark, press_keys, tooltip,
+  type_letters,
+}
 
 with test_tabs
 
@@ -169,4 +172,22 @@ test "no tooltip covers any part of a column" {
   }
 
   expect shown.size == tab.count(css("[data-tip]"))
+}
+
+test "in practice no column previews a letter, in its tooltip or its label either" {
+  tab = open_in_practice("hand")
+  click_columns(tab, [1])
+  expect tab.count(css(".preview")) == 0 and not tab.screen().contains("makes")
+  tab.hover("Column 4: blank, no dots")
+  wait(1s)
+  expect tooltip(tab) == "blank, no dots"
+}
+
+test "an unread cell is asked for before a stray or a half, and looks like neither" {
+  tab = open_in_practice("hand")
+  click_columns(tab, [4, 1])
+  expect remark(tab) == "Cell 1 has dots 4-5, which isn’t a letter."
+  click_columns(tab, [3, 2, 5])
+  expect made(tab) == "?_½" and remark(tab) == "Cell 2 has dots 1-5. Which letter is it?"
+  expect tab.texts(css(".made li:nth-child(2) > :is(.sr-only, small)")) == ["unread", "dots 1-5"]
 }
