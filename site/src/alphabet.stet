@@ -27,7 +27,7 @@ view LetterKey(letter: Letter, tabindex: Int) {
     class.possible={@is_possible}
     aria-label={if @is_possible { @description } else { "{@description}, can’t be made" }}
     tabindex={tabindex}
-    on.click={game.write(letter)}
+    on.click={game.enter_letter(letter)}
   >
     <b>{letter.capital()}</b>
     <Glyph letter={letter}/>

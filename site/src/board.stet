@@ -25,7 +25,7 @@ pub type Board {
   // With practice off, every letter shows.
   claim @is_practice or every is_covered in @covered { not is_covered }
   // This holds of every move, including one that's added later.
-  claim every pub method except [set_practice] { covers_just_new_letters(old self, self) }
+  claim every pub method except [set_practice, uncover_first] { covers_just_new_letters(old self, self) }
 
 spec fn holds(board: Board, cell: Size, letter: Letter) -> Bool {
   board.column_in(2 * cell) == letter.left and board.column_in(2 * cell + 1) == letter.right
@@ -273,6 +273,29 @@ pub fn Board.readings(self) -> List<Reading> {
   claim every cell, reading in result { reading == @read(cell) }
 
   List.filled_by(@slots.size / 2, cell => @read(cell))
+}
+
+// A cell that was unread, and its true letter.
+pub data Uncovered { cell: Size, letter: Letter }
+
+// Shows the letter of the leftmost unread cell. Returns none if there isn't one.
+pub fn Board.uncover_first(edit self) -> Uncovered? {
+  claim @pieces == old @pieces and @slots == old @slots and @is_practice == old @is_practice
+  claim (result is none) == is_all_read(old self)
+  claim if result is some(first) {
+    is_unread(old self, first.cell)
+      and @read(first.cell) == :letter(first.letter)
+      and every cell in 0..first.cell { not is_unread(old self, cell) }
+  }
+
+  claim every cell in 0..@covered.size {
+    is_unread(self, cell) == (is_unread(old self, cell) and result?.cell != cell)
+  }
+
+  cell = try @readings().find_where(reading => reading is :unread(_))
+  @covered[cell] = false
+  :letter(letter) = @read(cell) else panic("an unread cell isn't a letter")
+  Uncovered { cell, letter }
 }
 
 // The letter that a spare piece would finish, if it were put in the first gap. In practice that

@@ -1,5 +1,5 @@
 // The sentence under the board. It's also how a screen reader learns what each move did.
-import ./board { Board, Obstacle, Reading }
+import ./board { Board, Obstacle, Reading, Uncovered }
 import ./braille { Column, Letter }
 import ./dictionary { max_letters, min_letters }
 import ./progress { Hint }
@@ -107,10 +107,27 @@ pub fn on_hint(hint: Hint, group: Group) -> Remark {
 }
 
 // A word on the board keeps its glow, but this is no complaint.
+fn aside(text: Str, mood: Mood) -> Remark {
+  Remark { text, mood: if mood == :sorry { :calm } else { mood } }
+}
+
 pub fn on_all_found(group: Group, mood: Mood) -> Remark {
-  Remark {
-    text: "You’ve found every {wording.noun(group)}.",
-    mood: if mood == :sorry { :calm } else { mood },
+  aside("You’ve found every {wording.noun(group)}.", mood)
+}
+
+pub fn on_nothing_to_name(mood: Mood) -> Remark {
+  aside("Pair two columns first, and then name their letter.", mood)
+}
+
+// A right name adds no glow, since that would look like a find.
+pub fn Remark.begin_with_verdict(edit self, named: Uncovered, guess: Letter) {
+  (number, letter) = (named.cell + 1, named.letter)
+  if guess == letter {
+    @text = "Right, cell {number} is {letter.capital()}. {@text}"
+  } else {
+    truth = "Cell {number} is {letter.capital()}, {wording.dots(letter.cell().dots())}."
+    @text = "{truth} {guess.capital()} is {wording.dots(guess.cell().dots())}. {@text}"
+    if @mood == :calm { @mood = :sorry }
   }
 }
 

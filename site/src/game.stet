@@ -144,7 +144,22 @@ pub fn swap_halves(cell: Size) {
   read_board()
 }
 
-pub fn write(letter: Letter) {
+// A letter that's typed, or pressed on the chart.
+pub fn enter_letter(letter: Letter) {
+  if @board.is_practice { name_cell(letter) } else { write(letter) }
+}
+
+fn name_cell(guess: Letter) {
+  named = @board.uncover_first() else {
+    @remark = commentary.on_nothing_to_name(@remark.mood)
+    return
+  }
+
+  read_board()
+  @remark.begin_with_verdict(named, guess)
+}
+
+fn write(letter: Letter) {
   @board.write(letter) catch obstacle {
     @remark = commentary.on_obstacle(letter, obstacle)
     return

@@ -22,10 +22,11 @@ pub fn press(event: KeyEvent) {
     run(shortcut, event.repeat)
   } else if letter_typed(event) is some(letter) {
     event.prevent_default()
-    game.write(letter)
+    game.enter_letter(letter)
 
     // People end a typed word with Enter, which mustn't press whichever button they last used.
-    Window.focus("board")
+    // In practice they name a cell and go on with the columns, so the focus stays.
+    if not game.board.is_practice { Window.focus("board") }
   } else if event.key is "ArrowLeft" | "ArrowRight" and not has_modifier(event) {
     // A toolbar keeps its own arrows, so the focus is somewhere else.
     Window.focus("piece-0")

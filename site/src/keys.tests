@@ -1,6 +1,7 @@
 import test_tabs { BrowserTab, css, open_tab, wait }
 import ./helpers {
-  click_pieces, found, made, press_keys, remark, starting_word, tooltip, type_letters,
+  click_columns, click_pieces, found, made, open_in_practice, press_keys, remark, starting_word,
+  tooltip, type_letters,
 }
 
 with test_tabs
@@ -281,4 +282,22 @@ test "Tab and the arrows reach every control on the page" {
   }
 
   expect reached.size == tab.count(css("button, input, select, a, [role=button]"))
+}
+
+test "typing in practice leaves the focus where it was, whether or not it names a cell" {
+  tab = open_in_practice("hand")
+  click_columns(tab, [1, 4])
+  control: Str = each("Practice", "Swap the halves of cell 1", "Cell 1, right: blank, no dots")
+  tab.focus(control)
+  for _ in 0..2 {
+    tab.press("b")
+    expect made(tab) == "B" and tab.is_focused(control)
+  }
+}
+
+test "a letter that's held down in practice names one cell" {
+  tab = open_in_practice("hand")
+  click_columns(tab, [1, 4, 3, 2])
+  hold(tab, "b")
+  expect made(tab) == "B_"
 }
