@@ -1,0 +1,78 @@
+// The marks that each letter has earned in practice, in the form that's saved in the browser.
+import json { Json }
+import ./braille { Letter }
+import ./word { Word }
+
+pub const marks_to_know = 3
+
+// Puzzles are saved as the text of their starting words.
+data Standing { marked_in: List<Text> = [], last_missed_in: Text? = none }
+Standing is Json
+
+// The standings are keyed by their letters. They're private, so only `note` edits them.
+pub type Marks { letters: Map<Text, Standing> = Map() }
+  // A letter holds three marks at most, each from a different puzzle.
+  claim every _, standing in @letters {
+    standing.marked_in.size <= marks_to_know and standing.marked_in.all_distinct(start => start)
+  }
+
+pub Marks is Json
+
+pub fn Marks.new() -> Marks {
+  claim every letter: Letter { result.standing(letter) == Standing {} }
+
+  Marks {}
+}
+
+fn Marks.standing(self, letter: Letter) -> Standing { @letters.get(letter.name) else Standing {} }
+
+pub fn Marks.count(self, letter: Letter) -> Size { @standing(letter).marked_in.size }
+
+pub fn Marks.knows(self, letter: Letter) -> Bool {
+  claim result == (@count(letter) == 3)
+
+  @count(letter) >= marks_to_know
+}
+
+pub fn Marks.letters_known(self) -> Int { Letter.all.count(letter => @knows(letter)) }
+
+// One try at a cell whose true letter is `letter`, in the puzzle that begins with `start`.
+pub data Naming { start: Word, letter: Letter, guess: Letter }
+
+spec fn can_earn(was: Standing, naming: Naming) -> Bool {
+  was.marked_in.size < 3
+    and was.last_missed_in != naming.start.text()
+    and (every marked in was.marked_in { marked != naming.start.text() })
+    and (every printed in naming.start.letters { printed != naming.letter })
+}
+
+pub fn Marks.note(edit self, naming: Naming) {
+  spec was = (old self).standing(naming.letter)
+  claim @standing(naming.letter)
+    == if naming.guess != naming.letter {
+      Standing { marked_in: [], last_missed_in: naming.start.text() }
+    } else if can_earn(was, naming) {
+      Standing { ..was, marked_in: was.marked_in + [naming.start.text()] }
+    } else {
+      was
+    }
+
+  // Every other letter keeps its marks, even the one that was guessed.
+  claim every other: Letter {
+    other == naming.letter or @standing(other) == (old self).standing(other)
+  }
+
+  puzzle = naming.start.text()
+  var standing = @standing(naming.letter)
+  if naming.guess != naming.letter {
+    standing = Standing { last_missed_in: puzzle }
+  } else if not naming.start.letters.has(naming.letter) and standing.has_room_for(puzzle) {
+    standing.marked_in.push(puzzle)
+  }
+
+  @letters[naming.letter.name] = standing
+}
+
+fn Standing.has_room_for(self, puzzle: Str) -> Bool {
+  @marked_in.size < marks_to_know and not @marked_in.has(puzzle) and @last_missed_in != puzzle
+}
