@@ -28,19 +28,52 @@ h2 {
   font: 400 1.1em var(--font-heading);
 }
 
-.key.possible {
+.key.possible,
+.key.practice {
   border: 1px solid var(--key-edge);
   background: var(--key-face);
   box-shadow: 0 2px var(--key-edge);
   color: var(--key-text);
 }
 
-.key.possible b {
+.key.possible b,
+.key.practice b {
   font-weight: 700;
 }
 
-.key.possible:hover {
+.key.practice {
+  flex-direction: column;
+  gap: 0.2em;
+  line-height: 1;
+}
+
+.key.known {
+  border-color: var(--deep-gold);
+  background: var(--pale-gold);
+  box-shadow: 0 2px var(--deep-gold);
+}
+
+.key.possible:hover,
+.key.practice:hover {
   background: var(--key-hover);
+}
+
+/* Marks are bars, so that they can't be taken for braille dots. */
+.marks {
+  display: flex;
+  gap: 2px;
+}
+
+.marks span {
+  width: 0.55em;
+  height: 0.3em;
+  border: 1px solid var(--key-edge);
+}
+
+.marks .earned {
+  border-color: var(--deep-gold);
+  background: var(--deep-gold);
+  forced-color-adjust: none;
 }
 
 @media (max-width: 44rem) {

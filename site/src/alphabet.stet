@@ -1,16 +1,28 @@
-// A chart of the alphabet, which is also a keyboard for the letters that can still be made.
+// A chart of the alphabet, which is also a keyboard for the letters that can still be made. In
+// practice it's a keyboard for naming cells, and shows each letter's marks in place of its dots.
 import ./braille { Letter }
 import ./game
 import ./glyphs { Glyph }
+import ./marks { marks_to_know }
 import ./toolbar { Toolbar }
 import ./wording
 
 pub view Alphabet() {
   <section aria-labelledby="alphabet-title">
-    <h2 id="alphabet-title">"Letters you can make next"</h2>
+    <h2 id="alphabet-title">
+      if game.board.is_practice {
+        "You know {game.letter_marks.letters_known()} of {Letter.all.size} letters"
+      } else {
+        "Letters you can make next"
+      }
+    </h2>
     <Toolbar class="keys" name="letter" count={Letter.all.size} aria-label="Alphabet">
       view item(position, tabindex) {
-        <LetterKey letter={Letter.all[position]} tabindex={tabindex}/>
+        if game.board.is_practice {
+          <PracticeKey letter={Letter.all[position]} tabindex={tabindex}/>
+        } else {
+          <LetterKey letter={Letter.all[position]} tabindex={tabindex}/>
+        }
       }
     </Toolbar>
   </section>
@@ -31,5 +43,25 @@ view LetterKey(letter: Letter, tabindex: Int) {
   >
     <b>{letter.capital()}</b>
     <Glyph letter={letter}/>
+  </button>
+}
+
+// A held Enter would press the key again, and spend the next cell's one try.
+view PracticeKey(letter: Letter, tabindex: Int) {
+  <button
+    id="letter-{Int(letter)}"
+    class="plain key practice"
+    class.known={game.letter_marks.knows(letter)}
+    aria-label="{letter.capital()}, {wording.marks_of(letter, game.letter_marks)}"
+    tabindex={tabindex}
+    on.click={game.enter_letter(letter)}
+    on.keydown={if event.key == "Enter" and event.repeat { event.prevent_default() }}
+  >
+    <b>{letter.capital()}</b>
+    <span class="marks">
+      for mark in 0..marks_to_know {
+        <span class.earned={mark < game.letter_marks.count(letter)}></span>
+      }
+    </span>
   </button>
 }

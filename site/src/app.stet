@@ -10,6 +10,7 @@ import ./dialogs { Dialogs }
 import ./findings { Findings }
 import ./game
 import ./keys
+import ./marks { Marks }
 import ./play_area { PlayArea }
 import ./progress { Progress }
 import ./puzzle { Puzzle }
@@ -30,8 +31,13 @@ claim before commentary.on_board(board, puzzle, _) {
   }
 }
 
-// Whatever a handler does, it stores things only by `game.save`, which calls a method of Progress.
-// No such method loses a find, a hint or a star.
+// Whatever a handler does, it changes marks only for the true letter of a cell that was unread.
+claim before Marks.note(_, naming) {
+  last Board.uncover_first returned some(named) and named.letter == naming.letter
+}
+
+// Whatever a handler does, it stores things only by `game.save`, which changes progress by a method
+// of Progress. No such method loses a find, a hint or a star.
 claim never uses Storage.set except [game.save]
 
 view Page() {

@@ -6,6 +6,7 @@ import ./board { Board }
 import ./braille { Letter }
 import ./commentary
 import ./dictionary
+import ./marks { Marks, Naming }
 import ./progress { News, Progress }
 import ./puzzle { Group, Puzzle, Refusal }
 import ./shelf
@@ -14,6 +15,7 @@ import ./word { Word }
 const first_word = "hand"
 const storage_key = "half-a-braille-letter"
 const switch_key = "half-a-braille-letter-practice"
+const marks_key = "half-a-braille-letter-marks"
 
 live word_list = dictionary.load()
 
@@ -24,6 +26,7 @@ live saved = storage.slot(storage_key, @saved_earlier.value, area: :unsent)
 // Practice has keys of its own, since a tab with an earlier version drops fields that it doesn't
 // know.
 live saved_switch = storage.slot(switch_key, false, area: :unsent)
+live saved_marks = storage.slot(marks_key, Marks(), area: :unsent)
 
 pub var puzzle = first_puzzle()
 pub var board = Board(@puzzle.start, is_practice: @saved_switch.value)
@@ -32,6 +35,7 @@ pub var remark = commentary.on_board(@board, @puzzle, false)
 pub live record = @saved.value.record_for(@puzzle.start)
 pub live is_solved = @saved.value.has_solved(@puzzle.start)
 pub live history = @saved.value
+pub live letter_marks = @saved_marks.value
 
 // What's proved of a board and its starting word holds in the game only while these two agree.
 tested claim @board.pieces == @puzzle.start.columns()
@@ -41,13 +45,14 @@ tested claim if @board.word() is some(word) and @puzzle.judge(word) is not none 
   @record.has_found(word)
 }
 
-type Change = progress(start: Word, news: News) | switch(is_on: Bool)
+type Change = progress(start: Word, news: News) | switch(is_on: Bool) | naming(Naming)
 
 // Nothing else may write to the browser's storage, by a claim in app.stet.
 fn save(change: Change) {
   match change {
     :progress(start, news) => @saved.change(progress => progress.note(start, news))
     :switch(is_on) => @saved_switch.set(is_on)
+    :naming(naming) => @saved_marks.change(earned => earned.note(naming))
   }
 }
 
@@ -155,6 +160,7 @@ fn name_cell(guess: Letter) {
     return
   }
 
+  save(:naming(Naming { start: @puzzle.start, letter: named.letter, guess }))
   read_board()
   @remark.begin_with_verdict(named, guess)
 }

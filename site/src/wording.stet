@@ -1,5 +1,6 @@
 // How columns, cells and groups of answers are put into words.
-import ./braille { Column, Side }
+import ./braille { Column, Letter, Side }
+import ./marks { Marks }
 import ./progress { Hint }
 import ./puzzle { Group }
 
@@ -39,3 +40,9 @@ pub fn noun(group: Group) -> Text {
 }
 
 pub fn one_of(group: Group) -> Text { "a {noun(group)}" }
+
+pub fn marks_of(letter: Letter, earned: Marks) -> Text {
+  count = earned.count(letter)
+  if count == 0 { return "no marks" }
+  count.with_noun("mark", "marks") + if earned.knows(letter) { ", known" } else { "" }
+}
