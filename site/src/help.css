@@ -41,7 +41,13 @@ ol {
   font-size: 0.95rem;
 }
 
+.practice {
+  align-items: start;
+  font-size: 0.95rem;
+}
+
 h3,
+p,
 dl {
   margin: 0;
 }

@@ -1,6 +1,7 @@
 // The dialog that explains the puzzle.
 import widgets/shortcuts
 import ./board { Board }
+import ./game
 import ./keys
 import ./modal { Modal }
 import ./pieces { Pieces, Threads }
@@ -10,6 +11,13 @@ const example_start = Word { letters: [:c, :o, :d] }
 const example_twin = Word { letters: [:d, :i, :m] }
 
 pub view Help(on.close) {
+  live is_practice = game.board.is_practice
+  live ways: Text = if @is_practice {
+    "Click them or drag them."
+  } else {
+    "Click them, drag them, or type a letter."
+  }
+
   <Modal title="How to play" on.close={on.close()}>
     <div class="halves">
       <Example/>
@@ -20,11 +28,12 @@ pub view Help(on.close) {
         </li>
         <li>
           <strong>"Pair the columns afresh. "</strong>
-          "Click them, drag them, or type a letter. A column can go on either side, but it’s never flipped, and it’s used only once in a word. Blank columns count too."
+          "{@ways} A column can go on either side, but it’s never flipped, and it’s used only once in a word. Blank columns count too."
         </li>
         <li>
           <strong>"Collect words. "</strong>
-          "A listed word of three letters or more counts as soon as it’s on the board."
+          "A listed word of three letters or more counts as soon as it’s on the board"
+          if @is_practice { " with no cell unread." } else { "." }
         </li>
         <li>
           <strong>"Find a twin. "</strong>
@@ -32,11 +41,29 @@ pub view Help(on.close) {
         </li>
       </ol>
     </div>
+    <h3>"Practice"</h3>
+    <div class="halves practice">
+      <p>
+        <strong>"Read each cell. "</strong>
+        "With the Practice switch on, you pair the columns yourself, and a new letter shows only its dots. Type a letter, or press it on the chart, to name the leftmost unread cell. You get one try. A word counts once no cell is unread, even if you missed some."
+      </p>
+      <p>
+        <strong>"Earn marks. "</strong>
+        "Name a letter rightly in three different puzzles, and you know it. It earns no mark where the starting word has it, or in the puzzle where you last missed it. A wrong name takes away all the marks of the cell’s true letter."
+      </p>
+    </div>
     <h3>"Keys"</h3>
     <div class="halves">
       <dl class="shortcuts">
-        <div><dt>"Write a letter"</dt><dd><kbd>"A"</kbd>" to "<kbd>"Z"</kbd></dd></div>
-        <div><dt>"After typing, start another word"</dt><dd><kbd>"Enter"</kbd></dd></div>
+        <div>
+          <dt>
+            if @is_practice { "Name an unread cell" } else { "Write a letter" }
+          </dt>
+          <dd><kbd>"A"</kbd>" to "<kbd>"Z"</kbd></dd>
+        </div>
+        if not @is_practice {
+          <div><dt>"After typing, start another word"</dt><dd><kbd>"Enter"</kbd></dd></div>
+        }
         <div>
           <dt>"Move among the columns"</dt>
           <dd><kbd>"←"</kbd>" "<kbd>"→"</kbd>" "<kbd>"↑"</kbd>" "<kbd>"↓"</kbd></dd>

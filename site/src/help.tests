@@ -12,3 +12,16 @@ test "keys pressed while the help is open leave the board alone" with test_tabs 
   tab.press("escape")
   expect tab.count(css("dialog")) == 0 and made(tab) == "BE"
 }
+
+test "the help explains practice either way, and says what typing does now" with test_tabs {
+  (tab, is_on) = (open_tab("/"), each(false, true))
+  if is_on { tab.click("Practice") }
+  tab.click("How to play")
+  expect tab.texts(css(".practice strong")) == ["Read each cell.", "Earn marks."]
+  expect tab.texts(css(".letters b")).join("") == "CODDIM"
+  for typing in ["or type a letter", "Write a letter", "After typing"] {
+    expect tab.has_text(css("dialog"), typing) == not is_on
+  }
+
+  expect tab.is_visible("Name an unread cell") == is_on
+}
