@@ -23,6 +23,7 @@ header button:hover {
 
 header label {
   align-items: center;
+  align-self: stretch;
   padding: 0.4rem 0.25rem;
   font-weight: 500;
   cursor: pointer;
@@ -46,6 +47,28 @@ main {
   display: grid;
   grid-template-columns: minmax(0, 1fr);
   gap: 1rem;
+}
+
+/* This keeps the switch and the buttons to one row on a phone, so the chart stays near the board. */
+@media (max-width: 30rem) {
+  header {
+    column-gap: 0.4rem;
+  }
+
+  header label {
+    column-gap: 0.4rem;
+    padding-inline: 0;
+    font-size: 0.875rem;
+  }
+
+  header button {
+    padding-inline: 0.4rem;
+    font-size: 0.875rem;
+  }
+
+  header button :global(svg) {
+    display: none;
+  }
 }
 
 @media (min-width: 60rem) {

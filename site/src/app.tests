@@ -1,4 +1,4 @@
-import test_tabs { css, open_tab, role }
+import test_tabs { css, open_blank_tab, open_tab, role }
 import ./helpers {
   click_columns, crash_and_reopen, found, is_glowing, made, open_in_practice, remark, type_letters,
 }
@@ -78,4 +78,18 @@ test "the switch works when nothing can be saved" with test_tabs {
   tab.click("Practice")
   click_columns(tab, [1, 4])
   expect tab.is_checked("Practice") and made(tab) == "_"
+}
+
+test "practice can be played by touch on a small phone, and its switch adds no row" with test_tabs {
+  set_time_limit(120s)
+  tab = open_blank_tab()
+  tab.add_touch_screen()
+  tab.resize(each(340, 390, 490), 700)
+  tab.visit("/?word=cowboy")
+  tab.tap("Practice")
+  for piece in 0..12 { tab.tap(css("#piece-{piece}")) }
+  tab.tap("C, no marks")
+  expect made(tab) == "C_____" and not tab.overflows_horizontally(css("html"))
+  (title, last) = (tab.bounding_box(css("hgroup")), tab.bounding_box("Choose a word"))
+  expect last.y < title.y + title.height + last.height / 2
 }
