@@ -2,7 +2,8 @@ import json
 import random
 import test_tabs { BrowserTab, css, open_blank_tab, open_tab }
 import ./helpers {
-  click_pieces, crash_and_reopen, found, press_keys, spelled, starting_word, type_letters,
+  click_columns, click_pieces, crash_and_reopen, found, is_glowing, made, open_in_practice, remark,
+  press_keys, spelled, starting_word, type_letters,
 }
 
 with test_tabs
@@ -209,4 +210,124 @@ test "an answer under any heading is saved under its puzzle, whichever move fini
       tab.press("escape")
     }
   }
+}
+
+// Practice in the ticket's words. It shares only the alphabet and the word list with the game.
+data Model {
+  start: Word,
+  slots: List<Int?>,
+  unread: Set<Int> = Set(),
+  is_on: Bool = true,
+  finds: Set<Text> = Set(),
+}
+
+fn Model.letter_in(self, cell: Int) -> Letter? {
+  columns = @start.columns()
+  (left, right) = (columns[try @slots[2 * cell]], columns[try @slots[2 * cell + 1]])
+  Letter.all.first_where(letter => letter.left == left and letter.right == right)
+}
+
+fn Model.place(edit self, piece: Int?, slot: Int) {
+  @slots[slot] = piece
+  _ = @unread.swap_remove(slot / 2)
+  if @is_on and @letter_in(slot / 2) is not none { @unread.add(slot / 2) }
+}
+
+// What's printed under each cell, with a space for an empty one.
+fn Model.printed(self) -> Text {
+  List
+    .filled_by(@slots.size / 2, cell => match (@slots[2 * cell], @slots[2 * cell + 1]) {
+      (none, none) => " "
+      (some(_), some(_)) if @unread.has(cell) => "_"
+      (some(_), some(_)) => @letter_in(cell)?.capital() else "?"
+      else => "½"
+    })
+    .join("")
+}
+
+test "random practice shows, asks for and counts just what the ticket says" {
+  set_time_limit(240s)
+  var rng = random.new(each(0..3))
+  (tab, start) = (open_in_practice("hand"), spelled("hand"))
+  answers = Puzzle(start, dictionary.load()).answers.map(answer => answer.word.capitals())
+  var model = Model { start, slots: List.filled(8, none) }
+
+  // It begins with BED unread, since random moves seldom spell a word.
+  for slot, piece in [0, 3, 2, 1, 6, 7] { model.place(piece, slot) }
+  click_pieces(tab, [0, 3, 2, 1, 6, 7])
+  for _ in 0..40 {
+    (piece, slot) = (Int(rng.below(8)), Int(rng.below(8)))
+    from = model.slots.find_where(held => held == piece)
+    match rng.below(10) {
+      0 | 1 => {
+        click_pieces(tab, [piece])
+        if from is some(was) {
+          model.place(none, was)
+        } else if model.slots.find_where(held => held is none) is some(gap) {
+          model.place(piece, gap)
+        }
+      }
+      2 => if from != some(slot) {
+        tab.drag(css("#piece-{piece}"), css("#slot-{slot}"))
+        if from is some(was) { model.place(copy model.slots[slot], was) }
+        model.place(piece, slot)
+      }
+      3 | 4 => if model.slots[slot] is some(held) {
+        tab.click("Swap the halves of cell {slot / 2 + 1}")
+        model.place(copy model.slots[slot ^ 1], slot)
+        model.place(held, slot ^ 1)
+      }
+      5 => {
+        tab.click("Practice")
+        model.is_on = not model.is_on
+        model.unread = Set()
+      }
+      else => if model.is_on {
+        tab.press(Letter.all[rng.below(10)].name)
+        if model.printed().replace("½", "h").find('_') is some(cell) {
+          _ = model.unread.swap_remove(cell)
+        }
+      }
+    }
+
+    printed = model.printed()
+    is_answer = answers.has(printed.trim())
+    if is_answer { model.finds.add(printed.trim()) }
+    expect made(tab) == printed.replace(" ", "") and Set.of(found(tab)) == model.finds
+    expect is_glowing(tab) == is_answer
+    if printed.replace("½", "h").find('_') is some(cell) {
+      asked = model.letter_in(cell) else panic("an unread cell isn't a letter")
+      dots = asked.cell().dots().map(dot => "{dot}").join("-")
+      expect remark(tab).contains("Cell {cell + 1} has dot")
+      expect remark(tab).ends_with(" {dots}. Which letter is it?")
+    }
+  }
+}
+
+// Everything that's shown or read out, but for the columns themselves and the numbers of dots.
+fn all_but_dots(tab: BrowserTab) -> Text {
+  tab.click(css(".remark"))
+  tab.screen()
+    .lines()
+    .filter(line => not line.contains("[Cell 1, left"))
+    .map(line => line.bytes.filter(byte => not byte.is_digit() and byte != '-').utf8_lossy())
+    .join("\n")
+}
+
+// This names no part of the page, so it covers one that's added later.
+test "apart from their dots, unread cells look and sound the same, whatever they spell" {
+  tab = open_in_practice("hand")
+  click_columns(tab, [1, 4, 3, 2, 5, 6, 7, 8])
+  type_letters(tab, "bend")
+  var screens = Set<Text>()
+
+  // These are BEND, which has been found, the twin BIND, and BEDN, which is no word.
+  for columns in [[1, 4, 3, 2, 5, 6, 7, 8], [1, 4, 2, 3, 5, 6, 7, 8], [6, 4, 3, 2, 7, 8, 5, 1]] {
+    tab.press("escape")
+    click_columns(tab, columns)
+    expect made(tab) == "____" and not is_glowing(tab)
+    screens.add(all_but_dots(tab))
+  }
+
+  expect screens.size == 1
 }
