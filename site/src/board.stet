@@ -25,7 +25,9 @@ pub type Board {
   // With practice off, every letter shows.
   claim @is_practice or every is_covered in @covered { not is_covered }
   // This holds of every move, including one that's added later.
-  claim every pub method except [set_practice, uncover_first] { covers_just_new_letters(old self, self) }
+  claim every pub method except [set_practice, uncover_first] {
+    covers_just_new_letters(old self, self)
+  }
 
 spec fn holds(board: Board, cell: Size, letter: Letter) -> Bool {
   board.column_in(2 * cell) == letter.left and board.column_in(2 * cell + 1) == letter.right

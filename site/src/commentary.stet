@@ -1,6 +1,6 @@
 // The sentence under the board. It's also how a screen reader learns what each move did.
 import ./board { Board, Obstacle, Reading, Uncovered }
-import ./braille { Column, Letter }
+import ./braille { Cell, Column, Letter }
 import ./dictionary { max_letters, min_letters }
 import ./progress { Hint }
 import ./puzzle { Group, Puzzle, Refusal }
@@ -15,12 +15,18 @@ pub data LeftOut { letter: Letter, lacked: Column }
 
 // `is_new` says that any word on the board hadn't been found before.
 pub fn on_board(board: Board, puzzle: Puzzle, is_new: Bool) -> Remark {
+  // While any cell is unread, this tells nothing but the leftmost one's number and dots.
+  spec shown = board.readings()
+  claim every i, reading in shown {
+    if reading is :unread(cell) and every earlier in 0..i { shown[earlier] is not :unread(_) } {
+      result == question(i, cell)
+    }
+  }
+
   if board.word() is some(word) { return on_word(word, puzzle, is_new) }
   readings = board.readings()
   for i, reading in readings {
-    if reading is :unread(cell) {
-      return Remark { text: "Cell {i + 1} has {wording.dots(cell.dots())}. Which letter is it?" }
-    }
+    if reading is :unread(cell) { return question(i, cell) }
   }
 
   for i, reading in readings {
@@ -42,6 +48,12 @@ pub fn on_board(board: Board, puzzle: Puzzle, is_new: Bool) -> Remark {
   } else {
     Remark { text: "There’s a gap between your letters." }
   }
+}
+
+fn question(place: Size, cell: Cell) -> Remark {
+  claim result.mood == :calm
+
+  Remark { text: "Cell {place + 1} has {wording.dots(cell.dots())}. Which letter is it?" }
 }
 
 fn on_word(word: Word, puzzle: Puzzle, is_new: Bool) -> Remark {

@@ -6,20 +6,23 @@ import ./word { Word }
 pub const marks_to_know = 3
 
 // Puzzles are saved as the text of their starting words.
-data Standing { marked_in: List<Text> = [], last_missed_in: Text? = none }
-Standing is Json
+type Standing { marked_in: List<Text> = [], last_missed_in: Text? = none }
+  // A letter holds three marks at most, each from a different puzzle.
+  claim @marked_in.size <= marks_to_know
+  // allow(slow-guard): The claim above is tested first, so there are three at most.
+  claim every later in 0..@marked_in.size {
+    every earlier in 0..later { @marked_in[earlier] != @marked_in[later] }
+  }
+
+pub Standing is Json
 
 // The standings are keyed by their letters. They're private, so only `note` edits them.
 pub type Marks { letters: Map<Text, Standing> = Map() }
-  // A letter holds three marks at most, each from a different puzzle.
-  claim every _, standing in @letters {
-    standing.marked_in.size <= marks_to_know and standing.marked_in.all_distinct(start => start)
-  }
-
 pub Marks is Json
 
 pub fn Marks.new() -> Marks {
   claim every letter: Letter { result.standing(letter) == Standing {} }
+  claim were_earned(result, [])
 
   Marks {}
 }
@@ -34,7 +37,11 @@ pub fn Marks.knows(self, letter: Letter) -> Bool {
   @count(letter) >= marks_to_know
 }
 
-pub fn Marks.letters_known(self) -> Int { Letter.all.count(letter => @knows(letter)) }
+pub fn Marks.letters_known(self) -> Int {
+  claim result == Letter.all.count(letter => @standing(letter).marked_in.size == 3)
+
+  Letter.all.count(letter => @knows(letter))
+}
 
 // One try at a cell whose true letter is `letter`, in the puzzle that begins with `start`.
 pub data Naming { start: Word, letter: Letter, guess: Letter }
@@ -62,6 +69,10 @@ pub fn Marks.note(edit self, naming: Naming) {
     other == naming.letter or @standing(other) == (old self).standing(other)
   }
 
+  claim every history: List<Naming> {
+    if were_earned(old self, history) { were_earned(self, history + [naming]) }
+  }
+
   puzzle = naming.start.text()
   var standing = @standing(naming.letter)
   if naming.guess != naming.letter {
@@ -75,4 +86,39 @@ pub fn Marks.note(edit self, naming: Naming) {
 
 fn Standing.has_room_for(self, puzzle: Str) -> Bool {
   @marked_in.size < marks_to_know and not @marked_in.has(puzzle) and @last_missed_in != puzzle
+}
+
+spec fn is_right_since_last_miss(history: [Naming], at: Int, letter: Letter) -> Bool {
+  history[at].letter == letter and every later in at..history.size {
+    history[later].letter != letter or history[later].guess == letter
+  }
+}
+
+// Each mark stands for a right name in the history, oldest first, with no miss of its letter since.
+// That's so for a new player, and each try keeps it so.
+spec fn were_earned(earned: Marks, history: [Naming]) -> Bool {
+  every letter: Letter {
+    every puzzle in earned.standing(letter).marked_in {
+      any at in 0..history.size {
+        history[at].start.text() == puzzle and is_right_since_last_miss(history, at, letter)
+      }
+    }
+  }
+}
+
+// A letter is known only if it's been named rightly in three different puzzles since its last miss.
+pub proof fn known_only_if_earned(earned: Marks, history: [Naming], letter: Letter) {
+  require were_earned(earned, history) and earned.knows(letter)
+  claim any i in 0..history.size {
+    any j in 0..history.size {
+      any k in 0..history.size {
+        is_right_since_last_miss(history, i, letter)
+          and is_right_since_last_miss(history, j, letter)
+          and is_right_since_last_miss(history, k, letter)
+          and history[i].start != history[j].start
+          and history[j].start != history[k].start
+          and history[i].start != history[k].start
+      }
+    }
+  }
 }
