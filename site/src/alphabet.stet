@@ -55,7 +55,7 @@ view PracticeKey(letter: Letter, tabindex: Int) {
     aria-label="{letter.capital()}, {wording.marks_of(letter, game.letter_marks)}"
     tabindex={tabindex}
     on.click={game.enter_letter(letter)}
-    on.keydown={if event.key == "Enter" and event.repeat { event.prevent_default() }}
+    on.keydown.enter.prevent={if not event.repeat { game.enter_letter(letter) }}
   >
     <b>{letter.capital()}</b>
     <span class="marks">
