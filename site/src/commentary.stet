@@ -131,14 +131,20 @@ pub fn on_nothing_to_name(mood: Mood) -> Remark {
   aside("Pair two columns first, and then name their letter.", mood)
 }
 
-// A right name adds no glow, since that would look like a find.
-pub fn Remark.begin_with_verdict(edit self, named: Uncovered, guess: Letter) {
+// A right name adds no glow, since that would look like a find. A wrong guess's dots could give
+// away a cell that's still unread, and so could leaving them out for that cell's letter alone.
+pub fn Remark.begin_with_verdict(edit self, named: Uncovered, guess: Letter, board: Board) {
   (number, letter) = (named.cell + 1, named.letter)
   if guess == letter {
     @text = "Right, cell {number} is {letter.capital()}. {@text}"
   } else {
     truth = "Cell {number} is {letter.capital()}, {wording.dots(letter.cell().dots())}."
-    @text = "{truth} {guess.capital()} is {wording.dots(guess.cell().dots())}. {@text}"
+    @text = if board.readings().any(reading => reading is :unread(_)) {
+      "{truth} {@text}"
+    } else {
+      "{truth} {guess.capital()} is {wording.dots(guess.cell().dots())}. {@text}"
+    }
+
     if @mood == :calm { @mood = :sorry }
   }
 }

@@ -96,13 +96,28 @@ test "a letter names the leftmost unread cell, and the word counts with the last
   write(tab, :b, is_by_chart)
   expect remark(tab) == "Right, cell 1 is B. Cell 2 has dots 1-5. Which letter is it?"
   write(tab, :i, is_by_chart)
-  expect remark(tab)
-    == "Cell 2 is E, dots 1-5. I is dots 2-4. Cell 3 has dots 1-4-5. Which letter is it?"
+  expect remark(tab) == "Cell 2 is E, dots 1-5. Cell 3 has dots 1-4-5. Which letter is it?"
   expect made(tab) == "BE_" and found(tab).is_empty() and not is_glowing(tab)
   write(tab, :a, is_by_chart)
   expect remark(tab)
     == "Cell 3 is D, dots 1-4-5. A is dot 1. Found BED! Build on it, or clear the board for another."
   expect made(tab) == "BED" and found(tab) == ["BED"] and is_glowing(tab)
+}
+
+test "a miss gives the guessed letter's dots only once no cell is unread" {
+  tab = open_in_practice("hand")
+  click_columns(tab, [1, 4, 3, 2, 7, 8])
+  type_letters(tab, "bd")
+  expect remark(tab) == "Cell 2 is E, dots 1-5. Cell 3 has dots 1-4-5. Which letter is it?"
+  type_letters(tab, "f")
+  expect remark(tab).starts_with("Cell 3 is D, dots 1-4-5. F is dots 1-2-4. Found BED!")
+
+  // Neither half a letter nor a pair that isn't one is unread.
+  tab.press("escape")
+  click_columns(tab, [4, 1, 3, 2, 5])
+  type_letters(tab, "d")
+  expect remark(tab)
+    == "Cell 2 is E, dots 1-5. D is dots 1-4-5. Cell 1 has dots 4-5, which isn’t a letter."
 }
 
 test "with no unread cell, a letter changes only the sentence, and a word keeps its glow" {

@@ -162,7 +162,7 @@ fn name_cell(guess: Letter) {
 
   save(:naming(Naming { start: @puzzle.start, letter: named.letter, guess }))
   read_board()
-  @remark.begin_with_verdict(named, guess)
+  @remark.begin_with_verdict(named, guess, @board)
 }
 
 fn write(letter: Letter) {
