@@ -23,6 +23,7 @@ header button:hover {
 
 header label {
   align-items: center;
+  align-content: center;
   align-self: stretch;
   padding: 0.4rem 0.25rem;
   font-weight: 500;

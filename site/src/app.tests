@@ -93,3 +93,12 @@ test "practice can be played by touch on a small phone, and its switch adds no r
   (title, last) = (tab.bounding_box(css("hgroup")), tab.bounding_box("Choose a word"))
   expect last.y < title.y + title.height + last.height / 2
 }
+
+test "the Practice switch is level with the buttons beside it" with test_tabs {
+  tab = open_tab("/")
+  for width in [340, 390, 800, 1280, 1920] {
+    tab.resize(width, 800)
+    (switch, button) = (tab.bounding_box("Practice"), tab.bounding_box("How to play"))
+    expect (switch.y + switch.height / 2 - button.y - button.height / 2).abs() < 1.0
+  }
+}
