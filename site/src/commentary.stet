@@ -149,6 +149,10 @@ pub fn Remark.begin_with_verdict(edit self, named: Uncovered, guess: Letter, boa
   }
 }
 
+pub fn Remark.begin_with_undone(edit self) { @text = "Undone. {@text}" }
+
+pub fn on_nothing_to_undo() -> Remark { Remark { text: "There’s nothing to undo." } }
+
 pub fn on_refusal(refusal: Refusal) -> Text {
   match refusal {
     :not_listed =>

@@ -30,7 +30,15 @@ test "a word's sentence ends with the latest letter that was left out, and what 
   }
 }
 
-type Interruption = erase | clear | move_column | swap_halves | hint | new_puzzle | same_puzzle
+type Interruption =
+  | erase
+  | clear
+  | undo
+  | move_column
+  | swap_halves
+  | hint
+  | new_puzzle
+  | same_puzzle
 
 test "anything else that sets the sentence ends the reminder" {
   (tab, interruption) = (open_tab("/?word=cowboy"), each(Interruption.all))
@@ -39,6 +47,7 @@ test "anything else that sets the sentence ends the reminder" {
   match interruption {
     :erase => tab.click("Erase")
     :clear => tab.click("Clear")
+    :undo => tab.click("Undo")
     :move_column => tab.click(css("#slot-3"))
     :swap_halves => tab.click("Swap the halves of cell 2")
     :hint => tab.click("Hint for a twin")

@@ -10,6 +10,7 @@ import ./marks { Marks, Naming }
 import ./progress { News, Progress }
 import ./puzzle { Group, Puzzle, Refusal }
 import ./shelf
+import ./trail { Trail }
 import ./word { Word }
 
 const first_word = "hand"
@@ -29,7 +30,8 @@ live saved_switch = storage.slot(switch_key, false, area: :unsent)
 live saved_marks = storage.slot(marks_key, Marks(), area: :unsent)
 
 pub var puzzle = first_puzzle()
-pub var board = Board(@puzzle.start, is_practice: @saved_switch.value)
+var trail = Trail(Board(@puzzle.start, is_practice: @saved_switch.value))
+pub live board = @trail.board
 pub var remark = commentary.on_board(@board, @puzzle, false)
 
 pub live record = @saved.value.record_for(@puzzle.start)
@@ -68,10 +70,15 @@ fn first_puzzle() -> Puzzle {
   panic("the first word has no twin")
 }
 
+// Choosing the same puzzle again only clears its board, which can be undone.
 fn begin(text: Str) {
+  previous = @puzzle.start
   @puzzle = puzzle_for(text)
+  if @puzzle.start != previous { @trail = Trail(empty_board()) }
   clear()
 }
+
+fn empty_board() -> Board { Board(@puzzle.start, is_practice: @board.is_practice) }
 
 // Fails, and leaves the game as it was, if the word can't start a puzzle.
 pub fn choose(text: Str) {
@@ -126,6 +133,11 @@ fn read_board() {
   @remark = commentary.on_board(shown, playing, is_new)
 }
 
+fn move_to(take next: Board) {
+  @trail.move_to(next)
+  read_board()
+}
+
 // Moves a piece down to the first gap, or back up if it's already been used.
 pub fn toggle(piece: Size) {
   move(piece, if @board.slot_of(piece) is none { @board.first_gap() } else { none })
@@ -135,18 +147,20 @@ pub fn toggle(piece: Size) {
 pub fn move(piece: Size, to: Size?) {
   from = @board.slot_of(piece)
   if to == from { return }
+  var next = @board
   if to is some(slot) {
-    @board.put(piece, slot)
+    next.put(piece, slot)
   } else if from is some(slot) {
-    @board.take_out(slot)
+    next.take_out(slot)
   }
 
-  read_board()
+  move_to(next)
 }
 
 pub fn swap_halves(cell: Size) {
-  @board.swap_halves(cell)
-  read_board()
+  var next = @board
+  next.swap_halves(cell)
+  move_to(next)
 }
 
 // A letter that's typed, or pressed on the chart.
@@ -155,35 +169,45 @@ pub fn enter_letter(letter: Letter) {
 }
 
 fn name_cell(guess: Letter) {
-  named = @board.uncover_first() else {
+  var next = @board
+  named = next.uncover_first() else {
     @remark = commentary.on_nothing_to_name(@remark.mood)
     return
   }
 
   save(:naming(Naming { start: @puzzle.start, letter: named.letter, guess }))
-  read_board()
+  move_to(next)
   @remark.begin_with_verdict(named, guess, @board)
 }
 
 fn write(letter: Letter) {
-  @board.write(letter) catch obstacle {
+  var next = @board
+  next.write(letter) catch obstacle {
     @remark = commentary.on_obstacle(letter, obstacle)
     return
   }
 
   left_out = @remark.left_out
-  read_board()
+  move_to(next)
   if left_out is some(latest) { @remark.add_reminder(latest) }
 }
 
 pub fn erase() {
-  @board.erase_last_cell()
-  read_board()
+  var next = @board
+  next.erase_last_cell()
+  move_to(next)
 }
 
-pub fn clear() {
-  @board = Board(@puzzle.start, is_practice: @board.is_practice)
-  read_board()
+pub fn clear() { move_to(empty_board()) }
+
+// Only the board goes back. What the step earned or cost has been saved, and stays.
+pub fn undo() {
+  if @trail.undo() {
+    read_board()
+    @remark.begin_with_undone()
+  } else {
+    @remark = commentary.on_nothing_to_undo()
+  }
 }
 
 pub fn set_practice(is_on: Bool) { save(:switch(is_on)) }
@@ -193,7 +217,7 @@ task follow_switch {
   restart on @saved_switch.value
 
   if @board.is_practice != @saved_switch.value {
-    @board.set_practice(@saved_switch.value)
+    @trail.set_practice(@saved_switch.value)
     read_board()
   }
 }

@@ -59,3 +59,21 @@ pub fn click_columns(tab: BrowserTab, columns: [Int]) {
 pub fn is_glowing(tab: BrowserTab) -> Bool {
   tab.count(css(".triumphant, .pleased, .found.current")) > 0
 }
+
+// The number of the column in each slot, or 0 for none. Only the threads tell like columns apart.
+pub fn columns_placed(tab: BrowserTab) -> List<Int> {
+  count = 2 * starting_word(tab).size
+  middles = List.filled_by(count, place => 100 * (place / 2) + 30 + 40 * (place % 2))
+  var placed = List.filled(count, 0)
+  for piece, from in middles {
+    thread = css(".threads [d^='M {from} ']")
+    if tab.count(thread) == 0 { continue }
+    path = tab.attribute(thread, "d") else ""
+    slot = middles.find_where(to => path.ends_with(" {to} 100")) else panic("a thread is loose")
+    placed[slot] = piece + 1
+  }
+
+  placed
+}
+
+pub const nothing_to_undo = "There’s nothing to undo."

@@ -253,15 +253,17 @@ test "keys alone go to the next puzzle, and play goes on" {
   expect remark(tab) == "EACH uses every column of IDEA. It’s a twin!"
 }
 
-test "keys alone work the chart, Erase, Clear and the help" {
+test "keys alone work the chart, Erase, Clear, Undo and the help" {
   (tab, key) = (open_tab("/"), each("space", "enter"))
   tab_to(tab, "A, dot 1")
   press_keys(tab, "right {key} right right right {key} left {key}")
   expect made(tab) == "BED"
-  press_keys(tab, "shift+tab shift+tab {key}")
+  press_keys(tab, "shift+tab shift+tab shift+tab {key}")
   expect made(tab) == "BE" and tab.is_focused("Erase")
   use_by_key(tab, "Clear", key)
   expect made(tab) == ""
+  use_by_key(tab, "Undo", key)
+  expect made(tab) == "BE"
   use_by_key(tab, "How to play", key)
   expect tab.count(css("dialog")) == 1
   use_by_key(tab, "Close", key)

@@ -1,4 +1,8 @@
-import ./helpers { spelled }
+import test_tabs { css, open_tab }
+import ./helpers {
+  click_columns, columns_placed, found, is_glowing, made, nothing_to_undo, open_in_practice,
+  press_keys, remark, spelled, type_letters,
+}
 
 fn trail_in(start: Str, is_practice: Bool) -> Trail {
   Trail(Board(spelled(start), is_practice: is_practice))
@@ -48,4 +52,109 @@ test "thousands of steps can all be undone" {
   for step in 0..3000 { trail.play(board => board.put(0, step % 12)) }
   for step in reverse 0..3000 { expect trail.board.slot_of(0) == step % 12 and trail.undo() }
   expect trail.board.is_empty() and not trail.undo()
+}
+
+test "each Undo goes one step further back, until there's nothing to undo" with test_tabs {
+  tab = open_tab("/")
+  click_columns(tab, [1, 4, 3])
+  tab.click("Undo")
+  expect columns_placed(tab) == [1, 4, 0, 0, 0, 0, 0, 0]
+  expect remark(tab) == "Undone. B so far. A word needs at least 3 letters."
+  for _ in 0..2 { tab.click("Undo") }
+  expect made(tab) == "" and remark(tab).starts_with("Undone. HAND is cut into 8 columns.")
+  tab.click("Undo")
+  expect made(tab) == "" and remark(tab) == nothing_to_undo
+}
+
+test "Undo brings back a column that a letter replaced, and an undone step is gone" with test_tabs {
+  tab = open_tab("/")
+  click_columns(tab, [1])
+  type_letters(tab, "e")
+  tab.click("Undo")
+  expect columns_placed(tab) == [1, 0, 0, 0, 0, 0, 0, 0]
+  click_columns(tab, [4])
+  expect made(tab) == "B"
+  for _ in 0..2 { tab.click("Undo") }
+  expect made(tab) == "" and remark(tab).starts_with("Undone.")
+  tab.click("Undo")
+  expect remark(tab) == nothing_to_undo
+}
+
+test "a drag and a swap are a step each" with test_tabs {
+  tab = open_tab("/")
+  click_columns(tab, [1, 4, 3, 2])
+  tab.drag(css("#piece-0"), css("#slot-3"))
+  expect made(tab).ends_with("D")
+  tab.click("Swap the halves of cell 2")
+  expect made(tab).ends_with("F")
+  tab.click("Undo")
+  expect made(tab).ends_with("D") and columns_placed(tab) == [2, 4, 3, 1, 0, 0, 0, 0]
+  tab.click("Undo")
+  expect made(tab) == "BE" and columns_placed(tab) == [1, 4, 3, 2, 0, 0, 0, 0]
+}
+
+test "a reload leaves nothing to undo, but choosing the same puzzle can be undone" with test_tabs {
+  tab = open_tab("/")
+  type_letters(tab, "be")
+  press_keys(tab, "/ z z z enter escape / h a n d enter")
+  expect made(tab) == ""
+  tab.click("Undo")
+  expect made(tab) == "BE"
+  tab.reload()
+  tab.click("Undo")
+  expect made(tab) == "" and remark(tab) == nothing_to_undo
+}
+
+test "Undo takes away no find, hint or star, and a word that comes back glows" with test_tabs {
+  tab = open_tab("/")
+  type_letters(tab, "bind?")
+  tab.click("Undo")
+  expect remark(tab) == "Undone. You’ve already found BIN." and is_glowing(tab)
+  for _ in 0..4 { tab.click("Undo") }
+  for _ in 0..2 {
+    expect made(tab) == "" and found(tab) == ["BIND", "BIN"] and tab.is_visible("Next puzzle")
+    expect tab.count(css(".hint .glyph")) == 1
+    tab.reload()
+  }
+}
+
+test "Undo hides a named letter again, but neither takes back a mark nor a miss" with test_tabs {
+  tab = open_in_practice("sad")
+  click_columns(tab, [6, 4])
+  type_letters(tab, "b")
+  tab.click("Undo")
+  expect made(tab) == "_" and remark(tab) == "Undone. Cell 1 has dots 1-2. Which letter is it?"
+  expect tab.is_visible("B, 1 mark")
+  type_letters(tab, "b")
+  expect made(tab) == "B" and tab.is_visible("B, 1 mark")
+
+  tab.visit("/?word=hand")
+  click_columns(tab, [1, 4])
+  type_letters(tab, "l")
+  tab.click("Undo")
+  expect made(tab) == "_" and tab.is_visible("B, no marks")
+  type_letters(tab, "b")
+  expect made(tab) == "B" and tab.is_visible("B, no marks")
+}
+
+test "in practice, cells come back unread or showing as they were" with test_tabs {
+  tab = open_in_practice("hand")
+  click_columns(tab, [1, 4, 3, 2, 7, 8])
+  type_letters(tab, "be")
+  tab.press("escape")
+  tab.click("Undo")
+  expect made(tab) == "BE_" and found(tab).is_empty() and not is_glowing(tab)
+  expect remark(tab) == "Undone. Cell 3 has dots 1-4-5. Which letter is it?"
+}
+
+test "Undo leaves the switch alone, and counts a word that it has shown since" with test_tabs {
+  (tab, is_on_again) = (open_in_practice("hand"), each(false, true))
+  click_columns(tab, [1, 4, 3, 2, 7, 8])
+  tab.press("escape")
+  tab.click("Practice")
+  if is_on_again { tab.click("Practice") }
+  expect found(tab).is_empty()
+  tab.click("Undo")
+  expect made(tab) == "BED" and found(tab) == ["BED"] and tab.is_checked("Practice") == is_on_again
+  expect remark(tab) == "Undone. Found BED! Build on it, or clear the board for another."
 }
