@@ -46,6 +46,10 @@ ol {
   font-size: 0.95rem;
 }
 
+.keys {
+  align-items: start;
+}
+
 h3,
 p,
 dl {

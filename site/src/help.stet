@@ -49,11 +49,11 @@ pub view Help(on.close) {
       </p>
       <p>
         <strong>"Earn marks. "</strong>
-        "Name a letter rightly in three different puzzles, and you know it. It earns no mark where the starting word has it, or in the puzzle where you last missed it. A wrong name takes away all the marks of the cell’s true letter."
+        "Name a letter rightly in three different puzzles, and you know it. It earns no mark where the starting word has it, or in the puzzle where you last missed it. A wrong name takes away all the marks of the cell’s true letter, and Undo doesn’t bring them back."
       </p>
     </div>
     <h3>"Keys"</h3>
-    <div class="halves">
+    <div class="halves keys">
       <dl class="shortcuts">
         <div>
           <dt>
@@ -69,8 +69,13 @@ pub view Help(on.close) {
           <dd><kbd>"←"</kbd>" "<kbd>"→"</kbd>" "<kbd>"↑"</kbd>" "<kbd>"↓"</kbd></dd>
         </div>
         <div><dt>"Use a column, or put it back"</dt><dd><kbd>"Space"</kbd></dd></div>
+        // The sheet would give only this device's key.
+        <div>
+          <dt>"Undo the last step"</dt>
+          <dd><kbd>"Ctrl+Z"</kbd>" or "<kbd>"Cmd+Z"</kbd></dd>
+        </div>
       </dl>
-      <shortcuts.Sheet commands={keys.commands}/>
+      <shortcuts.Sheet commands={keys.commands.filter(command => command.id != :undo)}/>
     </div>
   </Modal>
 }

@@ -25,3 +25,9 @@ test "the help explains practice either way, and says what typing does now" with
 
   expect tab.is_visible("Name an unread cell") == is_on
 }
+
+test "the help lists both keys for Undo, once" with test_tabs {
+  tab = open_tab("/")
+  tab.click("How to play")
+  expect tab.count(css("dt", text: "Undo the last step")) == 1 and tab.is_visible("Ctrl+Z or Cmd+Z")
+}

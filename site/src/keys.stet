@@ -5,12 +5,13 @@ import ./braille { Letter }
 import ./dialogs
 import ./game
 
-pub type Shortcut = erase | clear | hint | choose
+pub type Shortcut = erase | clear | undo | hint | choose
 
 // As a constant, this would stop the proof of app.stet's claim, which can't work out a `Keys`.
 pub live commands = [
   shortcuts.Command { id: Shortcut.erase, label: "Erase the last letter", keys: "backspace" },
   shortcuts.Command { id: Shortcut.clear, label: "Clear the board", keys: "escape" },
+  shortcuts.Command { id: Shortcut.undo, label: "Undo the last step", keys: "mod+z" },
   shortcuts.Command { id: Shortcut.hint, label: "Get a hint for a twin", keys: "?" },
   shortcuts.Command { id: Shortcut.choose, label: "Choose another word", keys: "/" },
 ]
@@ -37,6 +38,7 @@ fn run(shortcut: Shortcut, is_repeat: Bool) {
   match shortcut {
     :erase => game.erase()
     :clear => {}  // The rows have already heard it, through `Escape`.
+    :undo => if not is_repeat { game.undo() }  // There's no redo.
     :hint => if not is_repeat { game.ask_for_hint(:twins) }  // A hint can't be taken back.
     :choose => dialogs.open(:chooser(focuses_field: true))
   }

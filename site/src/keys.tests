@@ -1,7 +1,7 @@
 import test_tabs { BrowserTab, css, open_tab, wait }
 import ./helpers {
-  click_columns, click_pieces, found, made, open_in_practice, press_keys, remark, starting_word,
-  tooltip, type_letters,
+  click_columns, click_pieces, columns_placed, found, made, nothing_to_undo, open_in_practice,
+  press_keys, remark, starting_word, tooltip, type_letters,
 }
 
 with test_tabs
@@ -302,4 +302,69 @@ test "a letter that's held down in practice names one cell" {
   click_columns(tab, [1, 4, 3, 2])
   hold(tab, "b")
   expect made(tab) == "B_"
+}
+
+test "Ctrl+Z brings back a board that was cleared twice, and leaves the focus alone" {
+  tab = open_tab("/")
+  click_columns(tab, [8, 4, 7, 2])
+  press_keys(tab, "escape escape ctrl+z")
+  expect made(tab) == "BE" and columns_placed(tab) == [8, 4, 7, 2, 0, 0, 0, 0]
+  expect tab.is_focused(css("#piece-1"))
+}
+
+test "Cmd+Z passes over a refused letter, and ends its reminder" {
+  tab = open_tab("/")
+  type_letters(tab, "bse")
+  expect made(tab) == "BE" and remark(tab).contains("S was left out")
+  tab.press("meta+z")
+  expect remark(tab) == "Undone. B so far. A word needs at least 3 letters."
+  tab.press("meta+z")
+  expect made(tab) == ""
+}
+
+test "Ctrl+Z in a dialog leaves the board alone, and another puzzle has nothing to undo" {
+  tab = open_tab("/")
+  for opener in ["How to play", "Choose a word"] {
+    press_keys(tab, "escape b")
+    tab.click(opener)
+    press_keys(tab, "ctrl+z meta+z")
+    tab.click(css("dialog h2"))
+    press_keys(tab, "ctrl+z meta+z escape")
+    expect made(tab) == "B"
+  }
+
+  press_keys(tab, "/ ctrl+z escape")
+  expect made(tab) == "B" and tab.count(css("dialog")) == 0
+  tab.click("Choose a word")
+  tab.click("SAD")
+  tab.click("Undo")
+  expect starting_word(tab) == "SAD" and remark(tab) == nothing_to_undo
+  type_letters(tab, "b")
+  tab.back()
+  tab.click("Undo")
+  expect starting_word(tab) == "HAND" and made(tab) == "" and remark(tab) == nothing_to_undo
+}
+
+test "a long press undoes one step, and the keys for redo do nothing" {
+  tab = open_tab("/")
+  type_letters(tab, "bend")
+  tab.key_down("control")
+  hold(tab, "z")
+  tab.key_up("control")
+  expect made(tab) == "BEN"
+  press_keys(tab, "ctrl+shift+z meta+shift+z ctrl+y")
+  expect made(tab) == "BEN"
+  tab.focus("Undo")
+  hold(tab, "enter")
+  expect made(tab) == "BE"
+}
+
+test "in practice Ctrl+Z names no cell, and works from the switch and the chart" {
+  tab = open_in_practice("hand")
+  click_columns(tab, [1, 4, 3, 2])
+  for (control, left) in [("Practice", "_½"), ("B, no marks", "_")] {
+    tab.focus(control)
+    tab.press("ctrl+z")
+    expect made(tab) == left and tab.is_focused(control)
+  }
 }

@@ -16,7 +16,10 @@ pub view PlayArea() {
     <div class="actions">
       <button on.click={game.erase()}><Icon name={icons.delete}/>"Erase"</button>
       <button on.click={game.clear()}><Icon name={icons.rotate_ccw}/>"Clear"</button>
-      <button on.click={game.undo()}><Icon name={icons.undo_2}/>"Undo"</button>
+      // A held Enter would press it again and again, and there's no redo.
+      <button on.click={game.undo()} on.keydown.enter.prevent={if not event.repeat { game.undo() }}>
+        <Icon name={icons.undo_2}/>"Undo"
+      </button>
       if game.is_solved {
         <button class="next" on.click={game.choose_next()}>
           "Next puzzle"<Icon name={icons.arrow_right}/>
