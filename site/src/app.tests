@@ -102,3 +102,22 @@ test "the Practice switch is level with the buttons beside it" with test_tabs {
     expect (switch.y + switch.height / 2 - button.y - button.height / 2).abs() < 1.0
   }
 }
+
+test "the board's four buttons show whole on a phone, and a twin adds no row" with test_tabs {
+  set_time_limit(120s)
+  tab = open_blank_tab()
+  if each(false, true) { tab.add_touch_screen() }
+  tab.visit("/")
+  type_letters(tab, "bend")
+  for width in [340, 390, 450, 480, 500] {
+    tab.resize(width, 800)
+    panel = tab.bounding_box(css("#board"))
+    boxes = ["Erase", "Clear", "Undo", "Next puzzle"].map(button => tab.bounding_box(button))
+    for box in boxes {
+      expect panel.x <= box.x and box.x + box.width <= panel.x + panel.width and box.y == boxes[0].y
+      expect boxes.count(other => other.overlaps(box)) == 1
+    }
+
+    expect not tab.overflows_horizontally(css("html"))
+  }
+}

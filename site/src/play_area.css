@@ -65,6 +65,17 @@ button {
   color: var(--chalk);
 }
 
+/* Otherwise Next puzzle would need a row of its own, and push the chart down as it came. */
+@container (width < 28rem) {
+  button {
+    padding-inline: 0.55rem;
+  }
+
+  button :global(svg) {
+    display: none;
+  }
+}
+
 button:hover {
   background: #ffffff26;
 }
