@@ -148,11 +148,7 @@ pub fn move(piece: Size, to: Size?) {
   from = @board.slot_of(piece)
   if to == from { return }
   var next = @board
-  if to is some(slot) {
-    next.put(piece, slot)
-  } else if from is some(slot) {
-    next.take_out(slot)
-  }
+  if to is some(slot) { next.put(piece, slot) } else if from is some(slot) { next.take_out(slot) }
 
   move_to(next)
 }

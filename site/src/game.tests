@@ -2,8 +2,8 @@ import json
 import random
 import test_tabs { BrowserTab, css, open_blank_tab, open_tab }
 import ./helpers {
-  click_columns, click_pieces, crash_and_reopen, found, is_glowing, made, open_in_practice, remark,
-  press_keys, spelled, starting_word, type_letters,
+  click_columns, click_pieces, columns_placed, crash_and_reopen, found, is_glowing, made,
+  nothing_to_undo, open_in_practice, remark, press_keys, spelled, starting_word, type_letters,
 }
 
 with test_tabs
@@ -213,13 +213,7 @@ test "an answer under any heading is saved under its puzzle, whichever move fini
 }
 
 // Practice in the ticket's words. It shares only the alphabet and the word list with the game.
-data Model {
-  start: Word,
-  slots: List<Int?>,
-  unread: Set<Int> = Set(),
-  is_on: Bool = true,
-  finds: Set<Text> = Set(),
-}
+data Model { start: Word, slots: List<Int?>, unread: Set<Int> = Set(), is_on: Bool = true }
 
 fn Model.letter_in(self, cell: Int) -> Letter? {
   columns = @start.columns()
@@ -245,55 +239,104 @@ fn Model.printed(self) -> Text {
     .join("")
 }
 
-test "random practice shows, asks for and counts just what the ticket says" {
-  set_time_limit(240s)
+type Move = click(piece: Int) | drag(piece: Int, slot: Int) | swap(cell: Int) | name | clear | turn
+
+fn Model.make(edit self, move: Move) {
+  match move {
+    :click(piece) => if @slots.find_where(held => held == piece) is some(was) {
+      @place(none, was)
+    } else if @slots.find_where(held => held is none) is some(gap) {
+      @place(piece, gap)
+    }
+    :drag(piece, slot) => {
+      if @slots.find_where(held => held == piece) is some(was) { @place(copy @slots[slot], was) }
+      @place(piece, slot)
+    }
+    :swap(cell) => {
+      left = copy @slots[2 * cell]
+      @place(copy @slots[2 * cell + 1], 2 * cell)
+      @place(left, 2 * cell + 1)
+    }
+    :name => if @printed().replace("½", "h").find('_') is some(cell) {
+      _ = @unread.swap_remove(cell)
+    }
+    :clear => for slot in 0..@slots.size { @place(none, slot) }
+    :turn => {
+      @is_on = not @is_on
+      @unread = Set()
+    }
+  }
+}
+
+fn replay(start: Word, moves: [Move]) -> Model {
+  var model = Model { start, slots: List.filled(8, none) }
+  for move in moves { model.make(move) }
+  model
+}
+
+// Undo is as if the latest step hadn't been made. A move is a step if the board would now be
+// different without it and the moves after it, with the switch turned just as it was.
+fn without_latest_step(start: Word, moves: [Move]) -> List<Move>? {
+  for kept in reverse 0..moves.size {
+    fewer = moves[..kept].map(move => move) + moves[kept..].filter(move => move == :turn)
+    if replay(start, fewer) != replay(start, moves) { return fewer }
+  }
+
+  none
+}
+
+test "random practice and Undo show, ask for and count just what the tickets say" {
+  set_time_limit(360s)
   var rng = random.new(each(0..3))
   (tab, start) = (open_in_practice("hand"), spelled("hand"))
   answers = Puzzle(start, dictionary.load()).answers.map(answer => answer.word.capitals())
-  var model = Model { start, slots: List.filled(8, none) }
+  var finds = Set<Text>()
 
   // It begins with BED unread, since random moves seldom spell a word.
-  for slot, piece in [0, 3, 2, 1, 6, 7] { model.place(piece, slot) }
+  var moves = [0, 3, 2, 1, 6, 7].map(piece => Move.click(piece))
   click_pieces(tab, [0, 3, 2, 1, 6, 7])
-  for _ in 0..40 {
+  var model = replay(start, moves)
+  for _ in 0..60 {
     (piece, slot) = (Int(rng.below(8)), Int(rng.below(8)))
-    from = model.slots.find_where(held => held == piece)
-    match rng.below(10) {
+    match rng.below(15) {
       0 | 1 => {
         click_pieces(tab, [piece])
-        if from is some(was) {
-          model.place(none, was)
-        } else if model.slots.find_where(held => held is none) is some(gap) {
-          model.place(piece, gap)
-        }
+        moves.push(:click(piece))
       }
-      2 => if from != some(slot) {
+      2 => if model.slots[slot] != piece {
         tab.drag(css("#piece-{piece}"), css("#slot-{slot}"))
-        if from is some(was) { model.place(copy model.slots[slot], was) }
-        model.place(piece, slot)
+        moves.push(:drag(piece, slot))
       }
-      3 | 4 => if model.slots[slot] is some(held) {
+      3 | 4 => if model.slots[slot] is not none {
         tab.click("Swap the halves of cell {slot / 2 + 1}")
-        model.place(copy model.slots[slot ^ 1], slot)
-        model.place(held, slot ^ 1)
+        moves.push(:swap(slot / 2))
       }
       5 => {
         tab.click("Practice")
-        model.is_on = not model.is_on
-        model.unread = Set()
+        moves.push(:turn)
+      }
+      6 => {
+        tab.click("Clear")
+        moves.push(:clear)
+      }
+      7..=10 => {
+        tab.press("ctrl+z")
+        fewer = without_latest_step(start, moves)
+        expect remark(tab).starts_with(if fewer is none { nothing_to_undo } else { "Undone. " })
+        if fewer is some(kept) { moves = copy kept }
+        expect columns_placed(tab) == replay(start, moves).slots.map(held => (held else -1) + 1)
       }
       else => if model.is_on {
         tab.press(Letter.all[rng.below(10)].name)
-        if model.printed().replace("½", "h").find('_') is some(cell) {
-          _ = model.unread.swap_remove(cell)
-        }
+        moves.push(:name)
       }
     }
 
+    model = replay(start, moves)
     printed = model.printed()
     is_answer = answers.has(printed.trim())
-    if is_answer { model.finds.add(printed.trim()) }
-    expect made(tab) == printed.replace(" ", "") and Set.of(found(tab)) == model.finds
+    if is_answer { finds.add(printed.trim()) }
+    expect made(tab) == printed.replace(" ", "") and Set.of(found(tab)) == finds
     expect is_glowing(tab) == is_answer
     if printed.replace("½", "h").find('_') is some(cell) {
       asked = model.letter_in(cell) else panic("an unread cell isn't a letter")

@@ -158,3 +158,18 @@ test "Undo leaves the switch alone, and counts a word that it has shown since" w
   expect made(tab) == "BED" and found(tab) == ["BED"] and tab.is_checked("Practice") == is_on_again
   expect remark(tab) == "Undone. Found BED! Build on it, or clear the board for another."
 }
+
+test "the page undoes more than 100 steps, one at a time" with test_tabs {
+  set_time_limit(120s)
+  tab = open_tab("/?word=cowboy")
+  for _ in 0..30 { press_keys(tab, "b o backspace escape") }
+  for _ in 0..30 {
+    for shown in ["B", "BO", "B", ""] {
+      tab.press("ctrl+z")
+      expect made(tab) == shown
+    }
+  }
+
+  tab.press("ctrl+z")
+  expect remark(tab) == nothing_to_undo
+}
