@@ -368,3 +368,13 @@ test "in practice Ctrl+Z names no cell, and works from the switch and the chart"
     expect made(tab) == left and tab.is_focused(control)
   }
 }
+
+test "if Ctrl+Z empties the cell whose swap button has the focus, the board takes it" {
+  tab = open_tab("/")
+  type_letters(tab, "be")
+  tab.click("Swap the halves of cell 2")
+  tab.press("ctrl+z")
+  expect made(tab) == "BE" and tab.is_focused("Swap the halves of cell 2")
+  tab.press("ctrl+z")
+  expect made(tab) == "B" and tab.is_focused(css("#board"))
+}

@@ -213,3 +213,14 @@ test "going back to a shorter word in the middle of a drag drops nothing on its 
   type_letters(tab, "hat")
   expect found(tab) == ["HAT"]
 }
+
+test "Ctrl+Z during a drag takes back the step before it, and the drop is a step of its own" {
+  tab = open_tab("/")
+  type_letters(tab, "be")
+  carry(tab, "#slot-2", "#slot-4")
+  tab.press("ctrl+z")
+  tab.pointer_up()
+  expect made(tab) == "B½" and tab.count(css(".held")) == 0
+  tab.press("ctrl+z")
+  expect made(tab) == "B"
+}
