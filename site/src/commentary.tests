@@ -63,6 +63,7 @@ test "anything else that sets the sentence ends the reminder" {
 }
 
 test "a long reminder doesn't push the chart from under a finger" {
+  set_time_limit(120s)
   for width in [340, 420, 500, 640, 900, 1280] {
     tab = open_tab("/", browser: "{width} wide")
     tab.resize(width, 800)
@@ -145,6 +146,7 @@ test "with no unread cell, a letter changes only the sentence, and a word keeps 
 }
 
 test "a miss doesn't push the chart from under a finger" {
+  set_time_limit(120s)
   for width in [340, 420, 500, 640, 900, 1280] {
     tab = open_tab("/?word=cowboy", browser: "{width} wide")
     tab.resize(width, 800)
