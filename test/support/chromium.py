@@ -115,3 +115,13 @@ class Chromium:
             which = {"key": key, "windowsVirtualKeyCode": KEY_CODES.get(key, 0)}
             self.send("Input.dispatchKeyEvent", type="keyDown", text=text, **which)
             self.send("Input.dispatchKeyEvent", type="keyUp", **which)
+
+    def click(self, selector):
+        """Clicks the middle of the first match, or the window's corner if there's none yet."""
+        x, y = self.evaluate(f"""(element => {{
+            element?.scrollIntoView({{block: "nearest"}});
+            const box = element?.getBoundingClientRect();
+            return box ? [box.x + box.width / 2, box.y + box.height / 2] : [1, 1];
+        }})(document.querySelector({selector!r}))""")
+        for kind in ["mousePressed", "mouseReleased"]:
+            self.call("Input.dispatchMouseEvent", type=kind, x=x, y=y, button="left", clickCount=1)
