@@ -41,6 +41,8 @@ claim before Marks.note(_, naming) {
 claim never uses Storage.set except [game.save]
 
 view Page() {
+  if not game.is_ready { return }
+
   <div class="page" on.keydown={keys.press(event)}>
     <header>
       <img src="/icon.svg" alt="" width="36" height="36"/>

@@ -1,4 +1,5 @@
 // The game that's being played. Views read it, and change it only by the functions here.
+import page { Storage }
 import router
 import storage
 import widgets/toasts
@@ -29,6 +30,16 @@ live saved = storage.slot(storage_key, @saved_earlier.value, area: :unsent)
 live saved_switch = storage.slot(switch_key, false, area: :unsent)
 live saved_marks = storage.slot(marks_key, Marks(), area: :unsent)
 
+// After a crash, :unsent is put back a moment after the page opens, and a save before then can take
+// the place of what was coming back. So the game begins only once that's over.
+pub var is_ready = false
+
+// Storage's files are read in turn, and the recovery goes first. Any answer will do.
+task wait_for_recovery {
+  _ = await Storage.get_file(storage_key)
+  @is_ready = true
+}
+
 pub var puzzle = first_puzzle()
 var trail = Trail(Board(@puzzle.start, is_practice: @saved_switch.value))
 pub live board = @trail.board
@@ -51,6 +62,8 @@ type Change = progress(start: Word, news: News) | switch(is_on: Bool) | naming(N
 
 // Nothing else may write to the browser's storage, by a claim in app.stet.
 fn save(change: Change) {
+  if not @is_ready { panic("this save could undo the recovery from a crash") }
+
   match change {
     :progress(start, news) => @saved.change(progress => progress.note(start, news))
     :switch(is_on) => @saved_switch.set(is_on)
@@ -103,6 +116,7 @@ pub fn choose_next() {
 
 // The address always names the puzzle, so it can be shared, and Back returns to the one before.
 task follow_address {
+  run while @is_ready
   restart on router.url
 
   if router.query("word") is some(text) and text != @puzzle.start.text() {
