@@ -1,4 +1,4 @@
-import test_tabs { BrowserTab, css, open_tab }
+import test_tabs { BrowserTab, css, open_tab, wait }
 import ./helpers {
   click_columns, crash_and_reopen, dots_drawn, found, is_glowing, made, open_in_practice,
   press_keys, remark, type_letters,
@@ -186,4 +186,41 @@ test "Enter that's held down on the chart names one cell" {
   for _ in 0..3 { tab.key_repeat("enter") }
   tab.key_up("enter")
   expect made(tab) == "B_"
+}
+
+test "a double click or tap on the chart names one cell, and costs the next letter nothing" {
+  tab = open_in_practice("hand")
+  click_columns(tab, [3, 2])
+  type_letters(tab, "e")
+  tab.click("Clear")
+  click_columns(tab, [1, 4, 3, 2])
+  if each(false, true) {
+    for _ in 0..2 { tab.tap(css("#letter-1")) }
+  } else {
+    tab.double_click(css("#letter-1"))
+  }
+
+  expect remark(tab) == "Right, cell 1 is B. Cell 2 has dots 1-5. Which letter is it?"
+  expect marks_drawn(tab) == "BE"
+}
+
+test "a doubled letter takes a pause in practice, but two letters don't, nor does ordinary play" {
+  tab = open_in_practice("hand")
+  click_columns(tab, [7, 8, 3, 6])
+  tab.double_click(css("#letter-3"))
+  expect made(tab) == "D_"
+  wait(1s)
+  tab.click(css("#letter-3"))
+  expect made(tab) == "DD"
+
+  tab.click("Clear")
+  click_columns(tab, [7, 8, 3, 2])
+  tab.tap(css("#letter-3"))
+  wait(100ms)
+  tab.tap(css("#letter-4"))
+  expect made(tab) == "DE"
+
+  for control in ["Practice", "Clear"] { tab.click(control) }
+  tab.double_click(css("#letter-3"))
+  expect made(tab) == "DD"
 }
