@@ -231,7 +231,7 @@ type Burst = double_click | clicks | taps
 // Presses the spot where the key was at first, as a hand does even if the page moves under it.
 fn press_quickly(tab: BrowserTab, letter: Letter, burst: Burst, count: Int) {
   (key, page) = (tab.bounding_box(css("#letter-{Int(letter)}")), tab.bounding_box(css(".page")))
-  (x, y) = (key.x + key.width / 2 - page.x, key.y + key.height / 2 - page.y)
+  (x, y) = (key.x + key.width / 2 - page.x, key.y + 8.0 - page.y)
   tab.point_at(css(".page"), x, y)
   if burst == :double_click { return tab.double_click(css(".page")) }
   for _ in 0..count {
@@ -257,7 +257,7 @@ test "any quick run of presses on a letter does just what typing it once does" {
     tab.resize(width, 1600)
     tab.click("Practice")
     click_columns(tab, [1, 4, 3, 2, 5, 6, 7, 8])
-    tab.hover(css("h1"))
+    tab.click(css("h1"))  // This puts away the last column's tooltip.
   }
 
   // The board is BEND. The last letter has no cell to name.
