@@ -1,4 +1,4 @@
-"""Drives a real Chromium, for what a page test can't do, such as killing the browser."""
+"""Drives a real Chromium, for what a page test can't do, such as killing it or enlarging its text."""
 import contextlib
 import functools
 import http.server
@@ -10,7 +10,7 @@ import subprocess
 import threading
 import time
 
-KEY_CODES = {"Tab": 9, "Enter": 13, "Escape": 27}
+KEY_CODES = {"Tab": 9, "Enter": 13, "Escape": 27, " ": 32}
 
 
 class Files(http.server.SimpleHTTPRequestHandler):
