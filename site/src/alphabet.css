@@ -15,7 +15,7 @@ h2 {
   display: flex;
   align-items: center;
   justify-content: center;
-  gap: 0.4em;
+  gap: 0;
   height: 2.75rem;
   border: 1px dashed var(--border);
   border-radius: 0.55rem;
@@ -24,7 +24,14 @@ h2 {
   transition: background 0.2s, color 0.2s;
 }
 
+/* The space after the letter. Unlike a gap, it gives way where M or W would spill out. */
+.key::before {
+  content: "";
+  flex: 0 1 0.4em;
+}
+
 .key b {
+  order: -1;
   font: 400 1.1em var(--font-heading);
 }
 
@@ -43,8 +50,11 @@ h2 {
 
 .key.practice {
   flex-direction: column;
-  gap: 0.2em;
   line-height: 1;
+}
+
+.key.practice::before {
+  flex-basis: 0.2em;
 }
 
 .key.known {
@@ -84,5 +94,12 @@ h2 {
   .key {
     height: 2.4rem;
     font-size: 0.9rem;
+  }
+}
+
+/* With large text, a phone has no room for seven keys in a row. */
+@media (width < 20rem) {
+  .keys {
+    grid-template-columns: repeat(auto-fill, minmax(2.5rem, 1fr));
   }
 }
