@@ -1,5 +1,5 @@
 import test_tabs { BrowserTab, css, open_blank_tab, open_tab, wait }
-import ./helpers { found, made, press_keys, remark, tooltip, type_letters }
+import ./helpers { columns_placed, found, made, press_keys, remark, tooltip, type_letters }
 
 with test_tabs
 
@@ -223,4 +223,43 @@ test "Ctrl+Z during a drag takes back the step before it, and the drop is a step
   expect made(tab) == "B½" and tab.count(css(".held")) == 0
   tab.press("ctrl+z")
   expect made(tab) == "B"
+}
+
+fn open_on_phone() -> BrowserTab {
+  tab = open_blank_tab()
+  tab.add_touch_screen()
+  tab.resize(390, 800)
+  tab.visit("/")
+  tab
+}
+
+test "two taps that overlap are two steps, in the order that the fingers lift" {
+  tab = open_on_phone()
+  for (lifts, placed) in [([1, 2], [1, 4]), ([2, 1], [4, 1])] {
+    tab.finger_down(css("#piece-0"), 20, 20)
+    wait(60ms)
+    tab.finger_down(css("#piece-3"), 20, 20, finger: 2)
+    for finger in lifts { tab.finger_up(finger: finger) }
+    expect columns_placed(tab) == [placed[0], placed[1], 0, 0, 0, 0, 0, 0]
+    expect made(tab) == if placed[0] == 1 { "B" } else { "?" }
+    tab.click("Undo")
+    expect columns_placed(tab) == [placed[0], 0, 0, 0, 0, 0, 0, 0]
+    tab.click("Clear")
+  }
+}
+
+test "a tap counts while a thumb rests on the screen, but not while a column is dragged" {
+  tab = open_on_phone()
+  tab.finger_down(css(".page"), 2, 2, finger: 2)
+  tab.finger_down(css("#piece-0"), 20, 20)
+  tab.finger_up()
+  expect columns_placed(tab) == [1, 0, 0, 0, 0, 0, 0, 0]
+  tab.finger_up(finger: 2)
+
+  tab.finger_down(css("#piece-2"), 20, 20)
+  tab.finger_move(css("#slot-2"), 20, 20)
+  tab.finger_down(css("#piece-3"), 20, 20, finger: 2)
+  tab.finger_up(finger: 2)
+  tab.finger_up()
+  expect columns_placed(tab) == [1, 0, 3, 0, 0, 0, 0, 0]
 }
