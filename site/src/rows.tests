@@ -1,3 +1,4 @@
+import random
 import test_tabs { BrowserTab, css, open_blank_tab, open_tab, wait }
 import ./helpers { columns_placed, found, made, press_keys, remark, tooltip, type_letters }
 
@@ -262,4 +263,119 @@ test "a tap counts while a thumb rests on the screen, but not while a column is 
   tab.finger_up(finger: 2)
   tab.finger_up()
   expect columns_placed(tab) == [1, 0, 3, 0, 0, 0, 0, 0]
+}
+
+// A finger that's down. It has no column if it's resting, or if its press has come to nothing.
+data Finger { place: Text, column: Int?, is_dragging: Bool = false, over_slot: Int? = none }
+
+// The rules for fingers, in the ticket's words. `boards` has the columns in the slots after each
+// step, with 0 for none.
+data Hands { fingers: Map<Int, Finger> = Map(), boards: List<List<Int>> }
+
+fn Hands.placed(self) -> List<Int> { @boards[@boards.size - 1] }
+
+fn Hands.is_dragging(self) -> Bool { @fingers.any((_, finger) => finger.is_dragging) }
+
+fn Hands.lift(edit self, number: Int) {
+  finger = @fingers.swap_remove(number) else return
+  column = finger.column else return
+  if @is_dragging() { return }
+  var placed = @placed()
+  from = placed.find(column)
+  to = if finger.is_dragging {
+    finger.over_slot
+  } else if from is none {
+    placed.find(0)
+  } else {
+    none
+  }
+
+  if from is some(slot) {
+    placed[slot] = if to is some(other) { placed[other] } else { 0 }
+  }
+
+  if to is some(slot) { placed[slot] = column }
+  if placed != @placed() { @boards.push(placed) }
+}
+
+fn Hands.escape(edit self) {
+  if @fingers.all((_, finger) => finger.column is none) and @placed().any(column => column > 0) {
+    @boards.push(List.filled(8, 0))
+  }
+
+  for _, edit finger in @fingers { finger = Finger { place: finger.place, column: none } }
+}
+
+test "whatever three fingers do, each press is one click, one drag or nothing" {
+  set_time_limit(240s)
+  var rng = random.new(each(0..4)), hands = Hands { boards: [List.filled(8, 0)] }
+  tab = open_on_phone()
+  for _ in 0..70 {
+    (number, at, roll) = (1 + Int(rng.below(3)), Int(rng.below(8)), rng.below(20))
+    finger = copy hands.fingers.get(number) else {
+      (place, column): (Text, Int) = match roll {
+        0..=2 => ("h1", 0)
+        3..=8 => ("#slot-{at}", hands.placed()[at])
+        else => ("#piece-{at}", at + 1)
+      }
+
+      tab.finger_down(css(place), 20, 20, finger: number)
+      is_pressing = column > 0 and not hands.is_dragging()
+      hands.fingers[number] = Finger { place, column: if is_pressing { column } else { none } }
+      continue
+    }
+
+    match roll {
+      0 => {
+        tab.press("escape")
+        hands.escape()
+      }
+      1 => {
+        tab.cancel_touch()
+        hands.fingers = Map()
+      }
+      2..=4 if finger.column is not none and not finger.is_dragging => {
+        tab.finger_move(css(finger.place), 20, 32, finger: number)
+      }
+      5..=8 if finger.column is not none => {
+        place = if roll == 5 { "#piece-{at}" } else { "#slot-{at}" }
+        if place == finger.place and not finger.is_dragging { continue }
+        tab.finger_move(css(place), 20, 20, finger: number)
+        hands.fingers[number] = if finger.is_dragging or not hands.is_dragging() {
+          Finger { ..finger, is_dragging: true, over_slot: if roll == 5 { none } else { at } }
+        } else {
+          Finger { ..finger, column: none }
+        }
+      }
+      else => {
+        tab.finger_up(finger: number)
+        hands.lift(number)
+      }
+    }
+
+    expect (columns_placed(tab), tab.count(css(".held")))
+      == (hands.placed(), Int(hands.is_dragging()))
+  }
+
+  // Each was a step of its own.
+  for earlier in reverse hands.boards[..hands.boards.size - 1] {
+    tab.press("ctrl+z")
+    expect columns_placed(tab) == earlier
+  }
+}
+
+test "one Escape gives up every press, and a finger can drag while a thumb rests" {
+  tab = open_on_phone()
+  type_letters(tab, "b")
+  for finger, place in ["#slot-0", "#piece-2", "#piece-4"] {
+    tab.finger_down(css(place), 20, 20, finger: finger + 1)
+  }
+
+  tab.press("escape")
+  for finger in [2, 1] { tab.finger_up(finger: finger) }
+  expect columns_placed(tab) == [1, 4, 0, 0, 0, 0, 0, 0]
+  tab.finger_down(css("#piece-6"), 20, 20)
+  tab.finger_move(css("#slot-5"), 20, 20)
+  for finger in [1, 3] { tab.finger_up(finger: finger) }
+  expect columns_placed(tab) == [1, 4, 0, 0, 0, 7, 0, 0]
 }
