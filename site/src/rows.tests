@@ -379,3 +379,16 @@ test "one Escape gives up every press, and a finger can drag while a thumb rests
   for finger in [1, 3] { tab.finger_up(finger: finger) }
   expect columns_placed(tab) == [1, 4, 0, 0, 0, 7, 0, 0]
 }
+
+test "with nothing focused, the Escape that gives up a press doesn't also clear the board" {
+  tab = open_on_phone()
+  tab.finger_down(css("#piece-0"), 20, 20)
+  tab.finger_move(css("#slot-0"), 20, 20)
+  tab.finger_up()
+  tab.tap(css("h1"))
+  tab.finger_down(css("#piece-3"), 20, 20)
+  expect tab.count(css(":focus")) == 0
+  tab.press("escape")
+  tab.finger_up()
+  expect made(tab) == "½"
+}
