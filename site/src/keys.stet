@@ -61,7 +61,8 @@ pub view Escape(on.press) {
 }
 
 // A repeat doesn't count, or a long press that ends a dialog or a drag would clear the board too.
+// Nor does the copy of a key that Stet sends into the page when nothing has the focus.
 fn is_escape(key: KeyboardEvent) -> Bool {
   is_alone = not (key.shift_key or key.ctrl_key or key.alt_key or key.meta_key)
-  key.key == "Escape" and is_alone and not key.repeat and not dialogs.is_open
+  key.key == "Escape" and is_alone and key.is_trusted and not key.repeat and not dialogs.is_open
 }
