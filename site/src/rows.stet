@@ -1,7 +1,6 @@
 // The two rows of buttons that the pieces move between.
 import browser
 import page
-import extra/sortable/dragging
 import ./board { side_of }
 import ./game
 import ./keys
@@ -9,87 +8,103 @@ import ./pieces { Held, Pieces, Threads }
 import ./toolbar { Toolbar }
 import ./wording
 
-// A press on a piece, in the place that has this id.
-data Press { piece: Size, place: Text }
+const shortest_drag = 5.0  // In pixels.
+
+// The browser's own click comes sooner than this after the press that it's for.
+const click_delay_ms = 1000.0
+
+// In pixels from the window's top left corner.
+data Point { x: F64, y: F64 }
+
+// A press on a piece, in the place that has this id. It's a click until it has left that place, and
+// a drag once it has also gone far enough.
+data Press { piece: Size, place: Text, start: Point, has_left: Bool = false, is_far: Bool = false }
+
+// The one press that's carrying its piece.
+data Drag { pointer_id: Int, held: Held }
 
 pub view Rows() {
-  // A drag changes only these until it's dropped, so there's nothing to undo if it's interrupted.
-  var press: Press? = none
-  var held: Held? = none
+  // A press changes only these until it's let go, so there's nothing to undo if it's interrupted.
+  var presses = Map<Int, Press>()  // By their pointers' ids.
+  var drag: Drag? = none
 
-  // A press can be a click until it leaves its place, is given up or has moved its piece.
-  var can_click = true
-
-  // This takes over from the browser's click after a few pixels, which may be only a slip.
-  live drag = dragging.drag<Size>(
-    on.lift: lift(),
-    on.follow: follow(),
-    on.drop: put_down(),
-    on.cancel: end_press(),
-  )
+  var last_release: F64? = none
 
   fn begin_press(piece: Size?, place: Str, event: PointerEvent) {
-    if piece is some(pressed) and @drag.begin(pressed, event.handle, on_handle: true) {
-      @press = Press { piece: pressed, place }
-      @can_click = true
+    if piece is some(pressed) and event.button == 0 and @drag is none {
+      @presses[event.id] = Press { piece: pressed, place, start: point_of(event) }
     }
   }
 
-  fn lift() {
-    @drag.capture_in(document.element("div#rows"))
-    follow()
-  }
-
-  // This hears every move, since a press at a place's edge can leave it before anything is lifted.
-  fn notice_leaving() {
-    if @drag.is_pressed and @press is some(press) and not is_over(press.place, @drag.pointer) {
-      @can_click = false
+  fn follow(event: PointerEvent) {
+    var press = @presses.get(event.id) else return
+    pointer = point_of(event)
+    if not is_over(press.place, pointer) { press.has_left = true }
+    if distance(press.start, pointer) >= shortest_drag { press.is_far = true }
+    @presses[event.id] = press
+    if not (press.has_left and press.is_far) { return }
+    if @drag is none or @drag?.pointer_id == event.id {
+      carry(press.piece, event)
+    } else {
+      end_press(event.id)
     }
   }
 
-  fn follow() {
-    notice_leaving()
-    if not @can_click and @press is some(press) { carry(press.piece) }
+  fn carry(piece: Size, event: PointerEvent) {
+    if @drag is none { Window.focus("piece-{piece}") }
+    @drag = Drag { pointer_id: event.id, held: Held { piece, x: event.x, y: event.y } }
   }
 
-  fn carry(piece: Size) {
-    if @held is none { Window.focus("piece-{piece}") }
-    rows = page.rect("#rows") else return
-    @held = Held { piece, x: @drag.pointer.x - rows.x, y: @drag.pointer.y - rows.y }
+  fn release(event: PointerEvent) {
+    @last_release = event.time_stamp
+    press = copy @presses.get(event.id) else return
+    if @drag?.pointer_id == event.id {
+      game.move(press.piece, slot_near(point_of(event)))
+    } else if @drag is none and not press.has_left {
+      game.toggle(press.piece)
+    }
+
+    end_press(event.id)
   }
 
-  fn put_down() {
-    piece = @press?.piece else return
-    if @can_click { game.toggle(piece) } else { game.move(piece, slot_near(@drag.pointer)) }
-    end_press()
+  fn end_press(pointer_id: Int) {
+    _ = @presses.swap_remove(pointer_id)
+    if @drag?.pointer_id == pointer_id { @drag = none }
   }
 
-  fn end_press() {
-    @press = none
-    @held = none
-    @can_click = false
+  fn give_up_presses() {
+    @presses = Map()
+    @drag = none
   }
 
-  fn give_up_press_or_clear() {
-    if not @drag.is_pressed { return game.clear() }
-    @drag.stop()
-    end_press()
-  }
-
-  // The browser may send its own click after a press that has ended. One from a key has no count.
+  // The browser sends no click while two fingers are down, so a press counts at its release, and a
+  // click that follows doesn't. That leaves those from a key, which have no count, or a screen
+  // reader.
   fn click(piece: Size?, event: PointerEvent) {
-    if event.click_count > 0 and not replace(edit @can_click, true) { return }
+    follows_release = @last_release is some(time) and event.time_stamp - time < click_delay_ms
+    if event.click_count > 0 and follows_release { return }
     game.toggle(piece else return)
   }
 
-  <div id="rows" class="rows" on.mount={window.on_pointermove(_ => notice_leaving())}>
-    <keys.Escape on.press={give_up_press_or_clear()}/>
+  // A place's empty `on.pointermove` makes it follow its pointer anywhere, and the events bubble
+  // here.
+  <div
+    id="rows"
+    class="rows"
+    on.mount={window.on_blur(_ => give_up_presses())}
+    on.pointermove={follow(event)}
+    on.pointerup={release(event)}
+    on.pointercancel={end_press(event.id)}
+    on.lostpointercapture={end_press(event.id)}
+  >
+    <keys.Escape on.press={if @presses.is_empty() { game.clear() } else { give_up_presses() }}/>
     <Toolbar class="places" name="piece" count={game.board.pieces.size} aria-label="Columns">
       view item(piece, tabindex) {
         <Home
           piece={piece}
           tabindex={tabindex}
           on.pointerdown={begin_press(piece, "piece-{piece}", event)}
+          on.pointermove={}
           on.click={click(piece, event)}
         />
       }
@@ -101,21 +116,26 @@ pub view Rows() {
           slot={slot}
           tabindex={tabindex}
           on.pointerdown={begin_press(game.board.slots[slot], "slot-{slot}", event)}
+          on.pointermove={}
           on.click={click(game.board.slots[slot], event)}
         />
       }
     </Toolbar>
-    <Pieces board={game.board} held={@held}/>
+    <Pieces board={game.board} held={@drag?.held}/>
   </div>
 }
 
-fn is_over(place: Str, pointer: dragging.Point) -> Bool {
+fn point_of(event: PointerEvent) -> Point { Point { x: event.client_x, y: event.client_y } }
+
+fn distance(from: Point, to: Point) -> F64 { (to.x - from.x).hypot(to.y - from.y) }
+
+fn is_over(place: Str, pointer: Point) -> Bool {
   box = page.rect("#{place}") else panic("a place isn't drawn")
   box.x <= pointer.x < box.x + box.width and box.y <= pointer.y < box.y + box.height
 }
 
 // A piece is held by its middle, so it's over a slot before the pointer is.
-fn slot_near(pointer: dragging.Point) -> Size? {
+fn slot_near(pointer: Point) -> Size? {
   for slot in 0..game.board.slots.size {
     box = page.rect("#slot-{slot}") else panic("a slot isn't drawn")
     is_level = (pointer.y - box.y - box.height / 2).abs() < box.height * 0.8

@@ -84,7 +84,7 @@ fn check_press(tab: BrowserTab, device: Device, place: Place, path: [(F64, F64)]
   if expected == "BED" { expect remark(tab) == said } else { press_keys(tab, "escape b e d") }
 }
 
-// The dragging helper lifts a column at 5 pixels, and Chromium takes a touch for a tap up to 15, so
+// A drag takes at least 5 pixels, and Chromium takes a touch for a tap up to 15, so
 // these fall on each side of both.
 const paths: List<List<(F64, F64)>> = [
   [(-30.0, 0.0)],
@@ -391,4 +391,16 @@ test "with nothing focused, the Escape that gives up a press doesn't also clear 
   tab.press("escape")
   tab.finger_up()
   expect made(tab) == "½"
+}
+
+test "the right button moves no column, and leaving the window gives up a drag" {
+  tab = open_tab("/")
+  tab.right_click(css("#piece-0"))
+  expect made(tab) == ""
+  carry(tab, "#piece-7", "#slot-2")
+  tab.hide()
+  tab.show()
+  expect tab.count(css(".held")) == 0
+  tab.pointer_up()
+  expect made(tab) == ""
 }
