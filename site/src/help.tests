@@ -1,5 +1,5 @@
 import test_tabs { css, open_tab }
-import ./helpers { made, type_letters }
+import ./helpers { click_columns, made, open_in_practice, type_letters }
 
 expect example_twin.is_twin_of(example_start) and example_board().word() == example_twin
 
@@ -30,4 +30,21 @@ test "the help lists both keys for Undo, once" with test_tabs {
   tab = open_tab("/")
   tab.click("How to play")
   expect tab.count(css("dt", text: "Undo the last step")) == 1 and tab.is_visible("Ctrl+Z or Cmd+Z")
+}
+
+test "the help says that every try at a cell counts, and it does" with test_tabs {
+  tab = open_in_practice("hand")
+  click_columns(tab, [1, 4])
+  type_letters(tab, "b")
+  expect made(tab) == "B" and tab.is_visible("B, 1 mark")
+  tab.click("Undo")
+  expect made(tab) == "_"
+  type_letters(tab, "l")
+  expect made(tab) == "B" and tab.is_visible("B, no marks")
+  tab.click("How to play")
+  expect tab.has_text(
+    css("dialog"),
+    "unread cell. The cell then shows its letter. Undo hides it again, but every try counts. A word",
+  )
+  expect not tab.has_text(css("dialog"), "one try")
 }
