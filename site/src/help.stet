@@ -45,7 +45,7 @@ pub view Help(on.close) {
     <div class="halves practice">
       <p>
         <strong>"Read each cell. "</strong>
-        "With the Practice switch on, you pair the columns yourself, and a new letter shows only its dots. Type a letter, or press it on the chart, to name the leftmost unread cell. You get one try. A word counts once no cell is unread, even if you missed some."
+        "With the Practice switch on, you pair the columns yourself, and a new letter shows only its dots. Type a letter, or press it on the chart, to name the leftmost unread cell. The cell then shows its letter. Undo hides it again, but every try counts. A word counts once no cell is unread, even if you missed some."
       </p>
       <p>
         <strong>"Earn marks. "</strong>
