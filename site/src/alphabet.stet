@@ -29,7 +29,8 @@ fn click_practice_key(letter: Letter, event: PointerEvent) {
 }
 
 // The rest of a double click would be a try at the next cell. A longer sentence may have moved the
-// chart by then, so this hears clicks at the window, whatever they land on.
+// chart by then, and Stet's own guard against that misses a slow or shaky one. So this hears clicks
+// at the window, whatever they land on.
 fn drop_extra_click(event: MouseEvent) {
   earlier = @latest_click.take() else return
   pointer = page.Rect { x: event.client_x, y: event.client_y, width: 1.0, height: 1.0 }

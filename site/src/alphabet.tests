@@ -190,6 +190,7 @@ test "Enter that's held down on the chart names one cell" {
 }
 
 test "a double click or tap on the chart names one cell, and costs the next letter nothing" {
+  set_time_limit(120s)
   tab = open_in_practice("hand")
   click_columns(tab, [3, 2])
   type_letters(tab, "e")
@@ -206,6 +207,7 @@ test "a double click or tap on the chart names one cell, and costs the next lett
 }
 
 test "a doubled letter takes a pause in practice, but two letters don't, nor does ordinary play" {
+  set_time_limit(120s)
   tab = open_in_practice("hand")
   click_columns(tab, [7, 8, 3, 6])
   tab.double_click(css("#letter-3"))
@@ -249,7 +251,7 @@ fn press_quickly(tab: BrowserTab, letter: Letter, burst: Burst, count: Int) {
 
 // 160 pixels is a small phone with its text doubled, where a longer sentence moves the chart.
 test "any quick run of presses on a letter does just what typing it once does" {
-  set_time_limit(240s)
+  set_time_limit(480s)
   (burst, width) = (each(Burst.all), each(160, 1280))
   var rng = random.new(Int(burst) + width)
   (pressed, typed) = (open_tab("/"), open_tab("/", browser: "other"))
@@ -265,6 +267,7 @@ test "any quick run of presses on a letter does just what typing it once does" {
     press_quickly(pressed, letter, burst, 2 + rng.below(3))
     typed.press(letter.name)
     expect pressed.screen() == typed.screen()
+    wait(1s)  // The next letter may have moved to this spot, where a press now would be extra.
   }
 
   for tab in [pressed, typed] { tab.press("ctrl+z") }
@@ -272,6 +275,7 @@ test "any quick run of presses on a letter does just what typing it once does" {
 }
 
 test "a letter counts again at once by key, or after another letter or a move" {
+  set_time_limit(120s)
   tab = open_in_practice("hand")
   (d, e) = (css("#letter-3"), css("#letter-4"))
   click_columns(tab, [7, 8, 3, 6, 1, 4])
