@@ -54,7 +54,7 @@ def expect_kept(browser, in_cod):
 
 
 def try_mid(browser):
-    browser.press(*"mid", "Escape")
+    browser.press(*"mid", "Escape", waits=False)
     return "MID" in browser.texts(".found")
 
 
@@ -62,7 +62,7 @@ with tempfile.TemporaryDirectory(ignore_cleanup_errors=True) as crashed:
     play_and_crash(crashed)
     with reopening_cod(crashed) as browser:
         for _ in range(50):
-            browser.press("Tab")
+            browser.press("Tab", waits=False)
             time.sleep(0.03)
         expect_kept(browser, {"DIM"})
 

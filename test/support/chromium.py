@@ -41,6 +41,7 @@ class Chromium:
         program = os.environ.get("CHROME_PATH") or shutil.which("chromium")
         assert program, "put chromium on PATH, or set CHROME_PATH"
         flags = ["--headless", "--no-sandbox", "--no-first-run", f"--user-data-dir={profile}"]
+        flags.append("--window-size=1280,1200")  # Then nothing scrolls from under a click.
 
         # It takes commands on descriptor 3, and answers on 4.
         shell = ["sh", "-c", 'exec "$@" 3<&0 4>&1 </dev/null >/dev/null 2>&1', "sh"]
@@ -108,18 +109,18 @@ class Chromium:
         self.start_visit(address)
         self.wait_for("#board")
 
-    def press(self, *keys):
-        """Like a person, this doesn't wait for a busy page to take the keys."""
+    def press(self, *keys, waits=True):
+        """Without `waits`, the keys go on coming however busy the page is, as a person's do."""
+        dispatch = self.call if waits else self.send
         for key in keys:
             text = {"Enter": "\r"}.get(key, key if len(key) == 1 else "")
             which = {"key": key, "windowsVirtualKeyCode": KEY_CODES.get(key, 0)}
-            self.send("Input.dispatchKeyEvent", type="keyDown", text=text, **which)
-            self.send("Input.dispatchKeyEvent", type="keyUp", **which)
+            dispatch("Input.dispatchKeyEvent", type="keyDown", text=text, **which)
+            dispatch("Input.dispatchKeyEvent", type="keyUp", **which)
 
     def click(self, selector):
         """Clicks the middle of the first match, or the window's corner if there's none yet."""
         x, y = self.evaluate(f"""(element => {{
-            element?.scrollIntoView({{block: "nearest"}});
             const box = element?.getBoundingClientRect();
             return box ? [box.x + box.width / 2, box.y + box.height / 2] : [1, 1];
         }})(document.querySelector({selector!r}))""")
