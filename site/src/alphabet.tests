@@ -291,3 +291,15 @@ test "a letter counts again at once by key, or after another letter or a move" {
     expect made(tab) == "DDB"
   }
 }
+
+test "erasing an unread cell counts the word before it, and Undo keeps the find and the marks" {
+  tab = open_in_practice("hand")
+  click_columns(tab, [1, 4, 3, 2, 7, 8, 5, 6])
+  type_letters(tab, "bed")
+  expect made(tab) == "BED_" and found(tab).is_empty()
+  tab.press("backspace")
+  expect remark(tab) == "Found BED! Build on it, or clear the board for another."
+  tab.click("Undo")
+  expect remark(tab) == "Undone. Cell 4 has dots 1-3-4-5. Which letter is it?"
+  expect found(tab) == ["BED"] and marks_drawn(tab) == "BE"
+}

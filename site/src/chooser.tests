@@ -1,7 +1,9 @@
 import json
 import test_tabs { BrowserTab, css, open_tab }
 import ./dictionary
-import ./helpers { found, made, press_keys, spelled, starting_word, type_letters }
+import ./helpers {
+  found, made, nothing_to_undo, press_keys, remark, spelled, starting_word, type_letters,
+}
 import ./progress { Progress }
 import ./puzzle { Puzzle }
 
@@ -121,4 +123,27 @@ test "there's still a next puzzle once the whole shelf is solved" {
   tab.reload()
   tab.click("Next puzzle")
   expect not starts.has(spelled(starting_word(tab)))
+}
+
+test "a link may have spaces and capitals, and an unlisted word leaves the last puzzle" {
+  tab = open_tab("/?word=%20COD%20")
+  expect starting_word(tab) == "COD" and tab.address() == "/?word=cod"
+  expect tab.count(css(".toast")) == 0
+  for word in ["lime", "dnah"] { tab.visit("/?word={word}") }
+  expect starting_word(tab) == "LIME" and tab.address() == "/?word=lime"
+  expect tab.has_text(
+    css(".toast"),
+    "This link’s word can’t be played. That isn’t in the word list, which has words of 3 to 6 letters.",
+  )
+}
+
+test "Back and then Forward keep a puzzle's finds, but not its board or its steps" {
+  tab = open_tab("/")
+  press_keys(tab, "b e d / c o d enter d i m")
+  tab.back()
+  expect starting_word(tab) == "HAND"
+  tab.forward()
+  expect starting_word(tab) == "COD" and made(tab) == "" and found(tab) == ["DIM"]
+  tab.click("Undo")
+  expect remark(tab) == nothing_to_undo
 }

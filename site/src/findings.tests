@@ -167,3 +167,13 @@ test "CAKED counts as an everyday word, and ICILY and WIKI as rare ones" {
     expect tab.has_text(css(".tally", showing: "Bonus words"), word)
   }
 }
+
+test "the starting word doesn't count, but a plain anagram of it is a twin" {
+  tab = open_tab("/?word=cat")
+  type_letters(tab, "cat")
+  expect remark(tab) == "That’s the word you started with. Pair its columns another way."
+  expect not tab.is_visible("Next puzzle")
+  press_keys(tab, "enter a c t")
+  expect remark(tab) == "ACT uses every column of CAT. It’s a twin!"
+  expect tab.texts(css(".twins .count")) == ["1 of 3"] and tab.is_visible("Next puzzle")
+}

@@ -404,3 +404,15 @@ test "the right button moves no column, and leaving the window gives up a drag" 
   tab.pointer_up()
   expect made(tab) == ""
 }
+
+test "two fingers on one column are two clicks, and two steps" {
+  tab = open_on_phone()
+  tab.finger_down(css("#piece-0"), 20, 20)
+  tab.finger_down(css("#piece-0"), 20, 50, finger: 2)
+  tab.finger_up()
+  expect columns_placed(tab) == [1, 0, 0, 0, 0, 0, 0, 0]
+  tab.finger_up(finger: 2)
+  expect columns_placed(tab) == [0, 0, 0, 0, 0, 0, 0, 0]
+  tab.click("Undo")
+  expect columns_placed(tab) == [1, 0, 0, 0, 0, 0, 0, 0]
+}
