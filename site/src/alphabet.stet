@@ -7,6 +7,7 @@ import ./braille { Letter }
 import ./game
 import ./glyphs { Glyph }
 import ./marks { marks_to_know }
+import ./saves
 import ./toolbar { Toolbar }
 import ./wording
 
@@ -51,7 +52,7 @@ pub view Alphabet() {
   >
     <h2 id="alphabet-title">
       if game.board.is_practice {
-        "You know {game.letter_marks.letters_known()} of {Letter.all.size} letters"
+        "You know {saves.marks.letters_known()} of {Letter.all.size} letters"
       } else {
         "Letters you can make next"
       }
@@ -91,8 +92,8 @@ view PracticeKey(letter: Letter, tabindex: Int) {
   <button
     id="letter-{Int(letter)}"
     class="plain key practice"
-    class.known={game.letter_marks.knows(letter)}
-    aria-label="{letter.capital()}, {wording.marks_of(letter, game.letter_marks)}"
+    class.known={saves.marks.knows(letter)}
+    aria-label="{letter.capital()}, {wording.marks_of(letter, saves.marks)}"
     tabindex={tabindex}
     on.click={click_practice_key(letter, event)}
     on.keydown.enter.prevent={if not event.repeat { game.enter_letter(letter) }}
@@ -100,7 +101,7 @@ view PracticeKey(letter: Letter, tabindex: Int) {
     <b>{letter.capital()}</b>
     <span class="marks">
       for mark in 0..marks_to_know {
-        <span class.earned={mark < game.letter_marks.count(letter)}></span>
+        <span class.earned={mark < saves.marks.count(letter)}></span>
       }
     </span>
   </button>

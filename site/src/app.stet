@@ -14,6 +14,7 @@ import ./marks { Marks }
 import ./play_area { PlayArea }
 import ./progress { Progress }
 import ./puzzle { Puzzle }
+import ./saves
 
 // Whatever a handler does, it saves a find only if the board spelled it, and only under the puzzle
 // that accepted it.
@@ -36,12 +37,12 @@ claim before Marks.note(_, naming) {
   any Board.uncover_first returned some(named) { named.letter == naming.letter }
 }
 
-// Whatever a handler does, it stores things only by `game.save`, which changes progress by a method
-// of Progress. No such method loses a find, a hint or a star.
-claim never uses Storage.set except [game.save]
+// Whatever a handler does, it stores things only by `saves.save`, which changes progress by a
+// method of Progress. No such method loses a find, a hint or a star.
+claim never uses Storage.set except [saves.save]
 
 view Page() {
-  if not game.is_ready { return }
+  if not saves.is_ready { return }
 
   <div class="page" on.keydown={keys.press(event)}>
     <header>

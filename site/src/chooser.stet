@@ -4,6 +4,7 @@ import ./commentary
 import ./game
 import ./glyphs { Glyph }
 import ./modal { Modal }
+import ./saves
 import ./shelf { Level }
 import ./word { Word }
 
@@ -65,8 +66,8 @@ pub view Chooser(focuses_field: Bool, on.close) {
 }
 
 view Card(start: Word, on.choose) {
-  live found = game.history.record_for(start).found.size
-  live is_solved = game.history.has_solved(start)
+  live found = saves.progress.record_for(start).found.size
+  live is_solved = saves.progress.has_solved(start)
 
   <button
     class="plain choice"

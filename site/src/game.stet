@@ -1,54 +1,28 @@
 // The game that's being played. Views read it, and change it only by the functions here.
-import page { Storage }
 import router
-import storage
 import widgets/toasts
 import ./board { Board }
 import ./braille { Letter }
 import ./commentary
 import ./dictionary
-import ./marks { Marks, Naming }
-import ./progress { News, Progress }
+import ./marks { Naming }
 import ./puzzle { Group, Puzzle, Refusal }
+import ./saves { save }
 import ./shelf
 import ./trail { Trail }
 import ./word { Word }
 
 const first_word = "hand"
-const storage_key = "half-a-braille-letter"
-const switch_key = "half-a-braille-letter-practice"
-const marks_key = "half-a-braille-letter-marks"
 
 live word_list = dictionary.load()
 
-// Unlike :local, :unsent outlasts a crash. It starts from whatever an earlier version saved.
-live saved_earlier = storage.slot(storage_key, Progress())
-live saved = storage.slot(storage_key, @saved_earlier.value, area: :unsent)
-
-// Practice has keys of its own, since a tab with an earlier version drops fields that it doesn't
-// know.
-live saved_switch = storage.slot(switch_key, false, area: :unsent)
-live saved_marks = storage.slot(marks_key, Marks(), area: :unsent)
-
-// After a crash, :unsent is put back a moment after the page opens, and a save before then can take
-// the place of what was coming back. So the game begins only once that's over.
-pub var is_ready = false
-
-// Storage's files are read in turn, and the recovery goes first. Any answer will do.
-task wait_for_recovery {
-  _ = await Storage.get_file(storage_key)
-  @is_ready = true
-}
-
 pub var puzzle = first_puzzle()
-var trail = Trail(Board(@puzzle.start, is_practice: @saved_switch.value))
+var trail = Trail(Board(@puzzle.start, is_practice: saves.is_practice))
 pub live board = @trail.board
 pub var remark = commentary.on_board(@board, @puzzle, false)
 
-pub live record = @saved.value.record_for(@puzzle.start)
-pub live is_solved = @saved.value.has_solved(@puzzle.start)
-pub live history = @saved.value
-pub live letter_marks = @saved_marks.value
+pub live record = saves.progress.record_for(@puzzle.start)
+pub live is_solved = saves.progress.has_solved(@puzzle.start)
 
 // What's proved of a board and its starting word holds in the game only while these two agree.
 tested claim @board.pieces == @puzzle.start.columns()
@@ -58,25 +32,12 @@ tested claim if @board.word() is some(word) and @puzzle.judge(word) is not none 
   @record.has_found(word)
 }
 
-type Change = progress(start: Word, news: News) | switch(is_on: Bool) | naming(Naming)
-
-// Nothing else may write to the browser's storage, by a claim in app.stet.
-fn save(change: Change) {
-  if not @is_ready { panic("this save could undo the recovery from a crash") }
-
-  match change {
-    :progress(start, news) => @saved.change(progress => progress.note(start, news))
-    :switch(is_on) => @saved_switch.set(is_on)
-    :naming(naming) => @saved_marks.change(earned => earned.note(naming))
-  }
-}
-
 fn puzzle_for(text: Str) -> Puzzle {
   Puzzle(Word.read(text.trim()) else fail Refusal.not_listed, @word_list)
 }
 
 fn first_puzzle() -> Puzzle {
-  for text in [router.query("word") else "", @saved.value.last_played, first_word] {
+  for text in [router.query("word") else "", saves.progress.last_played, first_word] {
     return puzzle_for(text) catch _ { continue }
   }
 
@@ -110,13 +71,13 @@ pub fn choose_at_random() {
 }
 
 pub fn choose_next() {
-  next = shelf.next_unsolved(@puzzle.start, @saved.value) else return choose_at_random()
+  next = shelf.next_unsolved(@puzzle.start, saves.progress) else return choose_at_random()
   choose(next.text()) catch _ { panic("a word on the shelf has no twin") }
 }
 
 // The address always names the puzzle, so it can be shared, and Back returns to the one before.
 task follow_address {
-  run while @is_ready
+  run while saves.is_ready
   restart on router.url
 
   if router.query("word") is some(text) and text != @puzzle.start.text() {
@@ -222,12 +183,12 @@ pub fn undo() {
 
 pub fn set_practice(is_on: Bool) { save(:switch(is_on)) }
 
-// The saved switch also changes when another tab turns it, or when it comes back after a crash.
+// The board follows the saved switch, whether this tab turned it or another did.
 task follow_switch {
-  restart on @saved_switch.value
+  restart on saves.is_practice
 
-  if @board.is_practice != @saved_switch.value {
-    @trail.set_practice(@saved_switch.value)
+  if @board.is_practice != saves.is_practice {
+    @trail.set_practice(saves.is_practice)
     read_board()
   }
 }

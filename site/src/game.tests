@@ -5,6 +5,7 @@ import ./helpers {
   click_columns, click_pieces, columns_placed, crash_and_reopen, found, is_glowing, made,
   nothing_to_undo, open_in_practice, remark, press_keys, spelled, starting_word, type_letters,
 }
+import ./progress { Progress }
 
 with test_tabs
 
@@ -138,7 +139,7 @@ test "no button or key takes away a find, a hint or a star, in this puzzle or an
     open_hand_with_a_letter(tab, dialog)
     tab.click(button)
     press_keys(tab, "escape e backspace ? enter")
-    stored = json.decode<Progress>(tab.stored(:unsent, storage_key) else "")
+    stored = json.decode<Progress>(tab.stored(:unsent, "half-a-braille-letter") else "")
     for (start, twin, hinted) in earned {
       kept = stored.record_for(spelled(start))
       expect kept.found.has(twin) and kept.letters_hinted.has(hinted)
@@ -204,7 +205,7 @@ test "an answer under any heading is saved under its puzzle, whichever move fini
       word = playing.words_in(group)[0]
       spell(tab, playing.start, word, way)
       expect tab.texts(css(".found.current")) == [word.capitals()]
-      stored = json.decode<Progress>(tab.stored(:unsent, storage_key) else "")
+      stored = json.decode<Progress>(tab.stored(:unsent, "half-a-braille-letter") else "")
       expect Set.of(stored.record_for(playing.start).found)
         == Set.of(found(tab).map(shown => shown.lower_ascii()))
       tab.press("escape")
