@@ -4,6 +4,7 @@ import ./commentary
 import ./game
 import ./glyphs { Glyph }
 import ./modal { Modal }
+import ./navigation
 import ./saves
 import ./shelf { Level }
 import ./word { Word }
@@ -14,7 +15,7 @@ pub view Chooser(focuses_field: Bool, on.close) {
   var problem: Text? = none
 
   fn choose(text: Str) {
-    game.choose(text) catch refusal {
+    navigation.choose(text) catch refusal {
       @problem = commentary.on_refusal(refusal)
       return
     }
@@ -44,7 +45,7 @@ pub view Chooser(focuses_field: Bool, on.close) {
       <button
         type="button"
         on.click={
-          game.choose_at_random()
+          navigation.choose_at_random()
           on.close()
         }
       >

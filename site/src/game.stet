@@ -1,6 +1,6 @@
-// The game that's being played. Views read it, and change it only by the functions here.
-import router
-import widgets/toasts
+// The puzzle that's being played, its board and the moves on it. Views read these, and change them
+// only by the functions here.
+import ./address
 import ./board { Board }
 import ./braille { Letter }
 import ./commentary
@@ -8,13 +8,12 @@ import ./dictionary
 import ./marks { Naming }
 import ./puzzle { Group, Puzzle, Refusal }
 import ./saves { save }
-import ./shelf
 import ./trail { Trail }
 import ./word { Word }
 
 const first_word = "hand"
 
-live word_list = dictionary.load()
+pub live word_list = dictionary.load()
 
 pub var puzzle = first_puzzle()
 var trail = Trail(Board(@puzzle.start, is_practice: saves.is_practice))
@@ -37,63 +36,25 @@ fn puzzle_for(text: Str) -> Puzzle {
 }
 
 fn first_puzzle() -> Puzzle {
-  for text in [router.query("word") else "", saves.progress.last_played, first_word] {
+  for text in [address.word else "", saves.progress.last_played, first_word] {
     return puzzle_for(text) catch _ { continue }
   }
 
   panic("the first word has no twin")
 }
 
-// Choosing the same puzzle again only clears its board, which can be undone.
-fn begin(text: Str) {
-  previous = @puzzle.start
-  @puzzle = puzzle_for(text)
-  if @puzzle.start != previous { @trail = Trail(empty_board()) }
-  clear()
+// Fails, and leaves the game as it was, if the word can't start a puzzle.
+pub fn begin(text: Str) {
+  next = puzzle_for(text)
+
+  // Choosing the same puzzle again only clears its board, which can be undone.
+  if next.start == @puzzle.start { return clear() }
+  @puzzle = next
+  @trail = Trail(empty_board())
+  read_board()
 }
 
 fn empty_board() -> Board { Board(@puzzle.start, is_practice: @board.is_practice) }
-
-// Fails, and leaves the game as it was, if the word can't start a puzzle.
-pub fn choose(text: Str) {
-  begin(text)
-  router.push("?word={@puzzle.start.text()}")
-}
-
-// Most words have a twin, so this takes only a try or two.
-pub fn choose_at_random() {
-  loop {
-    entry = @word_list[Random.below(@word_list.size)]
-    if entry.is_rare or entry.word == @puzzle.start { continue }
-    choose(entry.word.text()) catch _ { continue }
-    return
-  }
-}
-
-pub fn choose_next() {
-  next = shelf.next_unsolved(@puzzle.start, saves.progress) else return choose_at_random()
-  choose(next.text()) catch _ { panic("a word on the shelf has no twin") }
-}
-
-// The address always names the puzzle, so it can be shared, and Back returns to the one before.
-task follow_address {
-  run while saves.is_ready
-  restart on router.url
-
-  if router.query("word") is some(text) and text != @puzzle.start.text() {
-    begin(text) catch refusal {
-      toasts.show(
-        "This link’s word can’t be played. {commentary.on_refusal(refusal)}",
-        kind: :warning,
-        duration: 10s,
-      )
-    }
-  }
-
-  playing = @puzzle.start
-  router.replace("?word={playing.text()}")
-  save(:progress(playing, :played))
-}
 
 // A word counts as soon as it's on the board with no cell unread, so every move ends here.
 fn read_board() {

@@ -1,6 +1,7 @@
 // The dark panel where the game is played: the stage, the remark about it, and its buttons.
 import icons { Icon }
 import ./game
+import ./navigation
 import ./stage { Stage }
 
 pub view PlayArea() {
@@ -21,7 +22,7 @@ pub view PlayArea() {
         <Icon name={icons.undo_2}/>"Undo"
       </button>
       if game.is_solved {
-        <button class="next" on.click={game.choose_next()}>
+        <button class="next" on.click={navigation.choose_next()}>
           "Next puzzle"<Icon name={icons.arrow_right}/>
         </button>
       }
