@@ -4,7 +4,7 @@ import ./helpers { columns_placed, found, made, press_keys, remark, tooltip, typ
 
 with test_tabs
 
-fn carry(tab: BrowserTab, from: Str, to: Str) {
+fn start_drag(tab: BrowserTab, from: Str, to: Str) {
   tab.point_at(css(from), 20, 20)
   tab.pointer_down()
   tab.point_at(css(to), 20, 50)
@@ -150,7 +150,7 @@ test "a column can be dragged to any slot, onto another, or back" {
 test "a column that's carried away and dropped where it was isn't also clicked" {
   tab = open_tab("/")
   type_letters(tab, "b")
-  carry(tab, "#slot-0", "#slot-4")
+  start_drag(tab, "#slot-0", "#slot-4")
   tab.point_at(css("#slot-0"), 20, 20)
   tab.pointer_up()
   expect made(tab) == "B"
@@ -159,7 +159,7 @@ test "a column that's carried away and dropped where it was isn't also clicked" 
 test "Escape gives up a drag, and leaves the board as it was" {
   tab = open_tab("/")
   type_letters(tab, "b")
-  carry(tab, "#piece-7", "#slot-2")
+  start_drag(tab, "#piece-7", "#slot-2")
   tab.press("escape")
   tab.pointer_up()
   expect made(tab) == "B" and tab.count(css(".held")) == 0
@@ -168,7 +168,7 @@ test "Escape gives up a drag, and leaves the board as it was" {
 test "one Escape gives up a slow drag, and holding it doesn't go on to clear the board" {
   tab = open_tab("/")
   type_letters(tab, "b")
-  carry(tab, "#piece-7", "#slot-2")
+  start_drag(tab, "#piece-7", "#slot-2")
   tab.press("left")
   wait(1s)
   expect tooltip(tab) == "top dot (dot 1)"
@@ -182,7 +182,7 @@ test "one Escape gives up a slow drag, and holding it doesn't go on to clear the
 
 test "Escape gives up a drag even if typing has moved the focus" {
   tab = open_tab("/")
-  carry(tab, "#piece-7", "#slot-2")
+  start_drag(tab, "#piece-7", "#slot-2")
   press_keys(tab, "b escape")
   tab.pointer_up()
   expect made(tab) == "B"
@@ -207,7 +207,7 @@ test "going back to a shorter word in the middle of a drag drops nothing on its 
   tab = open_tab("/?word=bet")
   tab.click("Choose a word")
   tab.click("COWBOY")
-  carry(tab, "#piece-11", "#slot-3")
+  start_drag(tab, "#piece-11", "#slot-3")
   tab.back()
   tab.pointer_up()
   expect made(tab) == "" and tab.count(css(".piece")) == 6
@@ -218,7 +218,7 @@ test "going back to a shorter word in the middle of a drag drops nothing on its 
 test "Ctrl+Z during a drag takes back the step before it, and the drop is a step of its own" {
   tab = open_tab("/")
   type_letters(tab, "be")
-  carry(tab, "#slot-2", "#slot-4")
+  start_drag(tab, "#slot-2", "#slot-4")
   tab.press("ctrl+z")
   tab.pointer_up()
   expect made(tab) == "B½" and tab.count(css(".held")) == 0
@@ -397,7 +397,7 @@ test "the right button moves no column, and leaving the window gives up a drag" 
   tab = open_tab("/")
   tab.right_click(css("#piece-0"))
   expect made(tab) == ""
-  carry(tab, "#piece-7", "#slot-2")
+  start_drag(tab, "#piece-7", "#slot-2")
   tab.hide()
   tab.show()
   expect tab.count(css(".held")) == 0

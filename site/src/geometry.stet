@@ -1,0 +1,13 @@
+// Points and boxes, in pixels from the window's top left corner.
+import page { Rect }
+
+pub data Point { x: F64, y: F64 }
+
+pub fn Point.distance_to(self, other: Point) -> F64 { (other.x - @x).hypot(other.y - @y) }
+
+// A box has its left and top edges, so a point is in just one of two boxes that touch.
+pub fn Point.is_in(self, box: Rect) -> Bool {
+  box.x <= @x < box.x + box.width and box.y <= @y < box.y + box.height
+}
+
+pub fn box_of(id: Str) -> Rect { page.rect("#{id}") else panic("an element isn't drawn") }
