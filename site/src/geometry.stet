@@ -11,3 +11,9 @@ pub fn Point.is_in(self, box: Rect) -> Bool {
 }
 
 pub fn box_of(id: Str) -> Rect { page.rect("#{id}") else panic("an element isn't drawn") }
+
+// Moves the left and top edges out to whole pixels.
+pub fn with_corner_rounded_down(box: Rect) -> Rect {
+  (x, y) = (box.x.floor(), box.y.floor())
+  Rect { x, y, width: box.x + box.width - x, height: box.y + box.height - y }
+}
