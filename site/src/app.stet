@@ -44,7 +44,7 @@ claim never uses Storage.set except [saves.save]
 view Page() {
   if not saves.is_ready { return }
 
-  <div class="page" on.keydown={keys.press(event)}>
+  <div class="page" on.keydown={keys.press(event)} on.mount={keys.listen_for_escape()}>
     <header>
       <img src="/icon.svg" alt="" width="36" height="36"/>
       <hgroup>

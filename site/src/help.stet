@@ -69,13 +69,12 @@ pub view Help(on.close) {
           <dd><kbd>"←"</kbd>" "<kbd>"→"</kbd>" "<kbd>"↑"</kbd>" "<kbd>"↓"</kbd></dd>
         </div>
         <div><dt>"Use a column, or put it back"</dt><dd><kbd>"Space"</kbd></dd></div>
-        // The sheet would give only this device's key.
         <div>
-          <dt>"Undo the last step"</dt>
+          <dt>{keys.undo_command.label}</dt>
           <dd><kbd>"Ctrl+Z"</kbd>" or "<kbd>"Cmd+Z"</kbd></dd>
         </div>
       </dl>
-      <shortcuts.Sheet commands={keys.commands.filter(command => command.id != :undo)}/>
+      <shortcuts.Sheet commands={keys.sheet_commands}/>
     </div>
   </Modal>
 }

@@ -3,7 +3,6 @@ import browser
 import ./board { side_of }
 import ./braille { Side }
 import ./game
-import ./keys
 import ./pieces { Pieces, Threads }
 import ./presses
 import ./toolbar { Toolbar }
@@ -19,9 +18,6 @@ pub view Rows() {
     on.pointercancel={presses.end(event.id)}
     on.lostpointercapture={presses.end(event.id)}
   >
-    <keys.Escape
-      on.press={if presses.is_any_under_way { presses.give_up_all() } else { game.clear() }}
-    />
     <Toolbar class="places" name="piece" count={game.board.pieces.size} aria-label="Columns">
       view item(piece, tabindex) { <Home piece={piece} tabindex={tabindex}/> }
     </Toolbar>

@@ -1,5 +1,6 @@
 // A row of buttons that's one stop for Tab, and in which the arrow keys move.
 import widgets/list_keys
+import ./keys { has_modifier }
 
 // The buttons' ids are the name and their position, as in "piece-3". Each is told its position and
 // its tabindex.
@@ -9,7 +10,7 @@ pub view Toolbar(name: Str, count: Size, item: view(Size, Int), ...div) {
   live current: Size = if @last_focused < count { @last_focused } else { 0 }
 
   fn move_focus(event: KeyEvent) {
-    if event.alt or event.ctrl or event.meta { return }
+    if has_modifier(event) { return }
     move = list_keys.move_for(event.key, :row) else return
     next = list_keys.item_after(move, @current, count, :wrap, _ => true) else return
     event.prevent_default()
