@@ -5,6 +5,7 @@ import ./double_clicks
 import ./game
 import ./glyphs { Glyph }
 import ./marks { marks_to_know }
+import ./once_button { OnceButton }
 import ./saves
 import ./toolbar { Toolbar }
 import ./wording
@@ -48,19 +49,22 @@ view LetterKey(letter: Letter, tabindex: Int) {
   </button>
 }
 
-// A held Enter would press the key again, and spend a try at the next cell.
+// A second press would spend a try at the next cell, so a held Enter or a double click counts once.
 view PracticeKey(letter: Letter, tabindex: Int) {
-  <button
-    id="letter-{Int(letter)}"
+  live id: HtmlName = "letter-{Int(letter)}"
+
+  fn press(is_by_pointer: Bool) {
+    game.enter_letter(letter)
+    if is_by_pointer { double_clicks.note_click(@id) }
+  }
+
+  <OnceButton
+    id={@id}
     class="plain key practice"
     class.known={saves.marks.knows(letter)}
     aria-label="{letter.capital()}, {wording.marks_of(letter, saves.marks)}"
     tabindex={tabindex}
-    on.click={
-      game.enter_letter(letter)
-      if event.click_count > 0 { double_clicks.note_click("letter-{Int(letter)}") }
-    }
-    on.keydown.enter.prevent={if not event.repeat { game.enter_letter(letter) }}
+    on.press={press(value)}
   >
     <b>{letter.capital()}</b>
     <span class="marks">
@@ -68,5 +72,5 @@ view PracticeKey(letter: Letter, tabindex: Int) {
         <span class.earned={mark < saves.marks.count(letter)}></span>
       }
     </span>
-  </button>
+  </OnceButton>
 }

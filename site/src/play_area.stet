@@ -2,6 +2,7 @@
 import icons { Icon }
 import ./game
 import ./navigation
+import ./once_button { OnceButton }
 import ./stage { Stage }
 
 pub view PlayArea() {
@@ -17,10 +18,8 @@ pub view PlayArea() {
     <div class="actions">
       <button on.click={game.erase()}><Icon name={icons.delete}/>"Erase"</button>
       <button on.click={game.clear()}><Icon name={icons.rotate_ccw}/>"Clear"</button>
-      // A held Enter would press it again and again, and there's no redo.
-      <button on.click={game.undo()} on.keydown.enter.prevent={if not event.repeat { game.undo() }}>
-        <Icon name={icons.undo_2}/>"Undo"
-      </button>
+      // There's no redo, so a held Enter undoes one step. The class brings this file's styles.
+      <OnceButton class="undo" on.press={game.undo()}><Icon name={icons.undo_2}/>"Undo"</OnceButton>
       if game.is_solved {
         <button class="next" on.click={navigation.choose_next()}>
           "Next puzzle"<Icon name={icons.arrow_right}/>
