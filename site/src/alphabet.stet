@@ -34,7 +34,7 @@ pub view Alphabet() {
 // A letter that can't be made may still be pressed, to learn which column it needs.
 view LetterKey(letter: Letter, tabindex: Int) {
   live is_possible = game.board.can_write(letter)
-  live description = "{letter.capital()}, {wording.dots(letter.cell().dots())}"
+  live description = "{letter.capital()}, {wording.letter_dots(letter)}"
 
   <button
     id="letter-{Int(letter)}"

@@ -34,7 +34,7 @@ claim before commentary.on_board(board, puzzle, _) {
 
 // Whatever a handler does, it changes marks only for the true letter of a cell that was unread.
 claim before Marks.note(_, naming) {
-  any Board.uncover_first returned some(named) { named.letter == naming.letter }
+  any Board.name_first_unread returned some(named) { named.letter == naming.letter }
 }
 
 // Whatever a handler does, it stores things only by `saves.save`, which changes progress by a

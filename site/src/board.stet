@@ -10,7 +10,9 @@ pub type Board {
   pub readonly pieces: List<Column>,
   pub readonly slots: List<Size?>,
   pub readonly is_practice: Bool,
-  covered: List<Bool>,  // For each cell, whether a letter in it is unread.
+  // For each cell, whether it's unread if it holds a letter. This can be true of a cell that holds
+  // none, where it means nothing, so ask `read` whether a cell is unread.
+  unread_if_letter: List<Bool>,
 }
   claim @slots.size == @pieces.size
   claim @slots.size % 2 == 0
@@ -21,12 +23,12 @@ pub type Board {
   claim every i, first in @slots {
     every j, second in @slots { i == j or first is none or first != second }
   }
-  claim 2 * @covered.size == @slots.size
+  claim 2 * @unread_if_letter.size == @slots.size
   // With practice off, every letter shows.
-  claim @is_practice or every is_covered in @covered { not is_covered }
+  claim @is_practice or every unread in @unread_if_letter { not unread }
   // This holds of every move, including one that's added later.
-  claim every pub method except [set_practice, uncover_first] {
-    covers_just_new_letters(old self, self)
+  claim every pub method except [set_practice, name_first_unread] {
+    just_new_letters_are_unread(old self, self)
   }
 
 spec fn holds(board: Board, cell: Size, letter: Letter) -> Bool {
@@ -38,15 +40,15 @@ spec fn holds_a_letter(board: Board, cell: Size) -> Bool {
 }
 
 spec fn is_unread(board: Board, cell: Size) -> Bool {
-  board.covered[cell] and holds_a_letter(board, cell)
+  board.unread_if_letter[cell] and holds_a_letter(board, cell)
 }
 
 // In practice, a letter is unread if either half of its cell has changed. The rest stay as they
 // were.
-spec fn covers_just_new_letters(was: Board, now: Board) -> Bool {
+spec fn just_new_letters_are_unread(was: Board, now: Board) -> Bool {
   now.is_practice == was.is_practice
     and now.slots.size == was.slots.size
-    and every cell in 0..now.covered.size {
+    and every cell in 0..now.unread_if_letter.size {
       is_same = now.slots[2 * cell] == was.slots[2 * cell]
         and now.slots[2 * cell + 1] == was.slots[2 * cell + 1]
       is_unread(now, cell)
@@ -67,17 +69,17 @@ pub fn Board.new(start: Word, is_practice: Bool = false) -> Board {
     slots: List.filled(pieces.size, none),
     pieces,
     is_practice,
-    covered: List.filled(start.letters.size, false),
+    unread_if_letter: List.filled(start.letters.size, false),
   }
 }
 
 pub fn Board.set_practice(edit self, is_on: Bool) {
   claim @is_practice == is_on and @pieces == old @pieces and @slots == old @slots
-  claim every cell in 0..@covered.size {
+  claim every cell in 0..@unread_if_letter.size {
     is_unread(self, cell) == (is_on and is_unread(old self, cell))
   }
 
-  if not is_on { @covered.fill(false) }
+  if not is_on { @unread_if_letter.fill(false) }
   @is_practice = is_on
 }
 
@@ -123,12 +125,12 @@ pub fn Board.put(edit self, piece: Size, slot: Size) {
   if @slot_of(piece) is some(from) {
     if from == slot { return }
     @slots.swap(from, slot)
-    @covered[from / 2] = @is_practice
+    @unread_if_letter[from / 2] = @is_practice
   } else {
     @slots[slot] = piece
   }
 
-  @covered[slot / 2] = @is_practice
+  @unread_if_letter[slot / 2] = @is_practice
 }
 
 pub fn Board.take_out(edit self, slot: Size) {
@@ -152,7 +154,7 @@ pub fn Board.swap_halves(edit self, cell: Size) {
   claim differ_only_in(cell, self, old self)
 
   @slots.swap(2 * cell, 2 * cell + 1)
-  @covered[cell] = @is_practice
+  @unread_if_letter[cell] = @is_practice
 }
 
 fn Board.empty_cell(edit self, cell: Size) {
@@ -263,7 +265,7 @@ pub fn Board.read(self, cell: Size) -> Reading {
     (some(left), some(right)) => {
       pair = Cell { left, right }
       letter = pair.letter() else return :no_letter(pair)
-      if @covered[cell] { :unread(pair) } else { :letter(letter) }
+      if @unread_if_letter[cell] { :unread(pair) } else { :letter(letter) }
     }
     (none, none) => :empty
     else => :half
@@ -278,10 +280,10 @@ pub fn Board.readings(self) -> List<Reading> {
 }
 
 // A cell that was unread, and its true letter.
-pub data Uncovered { cell: Size, letter: Letter }
+pub data NamedCell { cell: Size, letter: Letter }
 
 // Shows the letter of the leftmost unread cell. Returns none if there isn't one.
-pub fn Board.uncover_first(edit self) -> Uncovered? {
+pub fn Board.name_first_unread(edit self) -> NamedCell? {
   claim @pieces == old @pieces and @slots == old @slots and @is_practice == old @is_practice
   claim (result is none) == is_all_read(old self)
   claim if result is some(first) {
@@ -290,14 +292,14 @@ pub fn Board.uncover_first(edit self) -> Uncovered? {
       and every cell in 0..first.cell { not is_unread(old self, cell) }
   }
 
-  claim every cell in 0..@covered.size {
+  claim every cell in 0..@unread_if_letter.size {
     is_unread(self, cell) == (is_unread(old self, cell) and result?.cell != cell)
   }
 
   cell = try @readings().find_where(reading => reading is :unread(_))
-  @covered[cell] = false
+  @unread_if_letter[cell] = false
   :letter(letter) = @read(cell) else panic("an unread cell isn't a letter")
-  Uncovered { cell, letter }
+  NamedCell { cell, letter }
 }
 
 // The letter that a spare piece would finish, if it were put in the first gap. In practice that
@@ -339,7 +341,7 @@ spec fn spells_from(board: Board, first_cell: Int, word: Word) -> Bool {
 }
 
 spec fn is_all_read(board: Board) -> Bool {
-  every cell in 0..board.covered.size { not is_unread(board, cell) }
+  every cell in 0..board.unread_if_letter.size { not is_unread(board, cell) }
 }
 
 // The board spells a word if it holds one unbroken run of letters, none unread, and nothing else.

@@ -1,5 +1,5 @@
 // The sentence under the board. It's also how a screen reader learns what each move did.
-import ./board { Board, Obstacle, Reading, Uncovered }
+import ./board { Board, Obstacle, Reading, NamedCell }
 import ./braille { Cell, Column, Letter }
 import ./dictionary { max_letters, min_letters }
 import ./progress { Hint }
@@ -32,7 +32,7 @@ pub fn on_board(board: Board, puzzle: Puzzle, is_new: Bool) -> Remark {
   for i, reading in readings {
     if reading is :no_letter(cell) {
       return Remark {
-        text: "Cell {i + 1} has {wording.dots(cell.dots())}, which isn’t a letter.",
+        text: "Cell {i + 1} has {wording.cell_dots(cell)}, which isn’t a letter.",
         mood: :sorry,
       }
     }
@@ -53,7 +53,7 @@ pub fn on_board(board: Board, puzzle: Puzzle, is_new: Bool) -> Remark {
 fn question(place: Size, cell: Cell) -> Remark {
   claim result.mood == :calm
 
-  Remark { text: "Cell {place + 1} has {wording.dots(cell.dots())}. Which letter is it?" }
+  Remark { text: "Cell {place + 1} has {wording.cell_dots(cell)}. Which letter is it?" }
 }
 
 fn on_word(word: Word, puzzle: Puzzle, is_new: Bool) -> Remark {
@@ -133,16 +133,16 @@ pub fn on_nothing_to_name(mood: Mood) -> Remark {
 
 // A right name adds no glow, since that would look like a find. A wrong guess's dots could give
 // away a cell that's still unread, and so could leaving them out for that cell's letter alone.
-pub fn Remark.begin_with_verdict(edit self, named: Uncovered, guess: Letter, board: Board) {
+pub fn Remark.begin_with_verdict(edit self, named: NamedCell, guess: Letter, board: Board) {
   (number, letter) = (named.cell + 1, named.letter)
   if guess == letter {
     @text = "Right, cell {number} is {letter.capital()}. {@text}"
   } else {
-    truth = "Cell {number} is {letter.capital()}, {wording.dots(letter.cell().dots())}."
+    truth = "Cell {number} is {letter.capital()}, {wording.letter_dots(letter)}."
     @text = if board.readings().any(reading => reading is :unread(_)) {
       "{truth} {@text}"
     } else {
-      "{truth} {guess.capital()} is {wording.dots(guess.cell().dots())}. {@text}"
+      "{truth} {guess.capital()} is {wording.letter_dots(guess)}. {@text}"
     }
 
     if @mood == :calm { @mood = :sorry }

@@ -102,7 +102,7 @@ pub fn enter_letter(letter: Letter) {
 
 fn name_cell(guess: Letter) {
   var next = @board
-  named = next.uncover_first() else {
+  named = next.name_first_unread() else {
     @remark = commentary.on_nothing_to_name(@remark.mood)
     return
   }

@@ -30,16 +30,16 @@ view Caption(reading: Reading) {
     :half => <b class="unfinished">"½"</b>
     :no_letter(cell) => {
       <b class="stray">"?"</b>
-      <small>{wording.dots(cell.dots())}</small>
+      <small>{wording.cell_dots(cell)}</small>
     }
     :unread(cell) => {
       <b class="unread" aria-hidden="true">"_"</b>
       <span class="sr-only">"unread"</span>
-      <small>{wording.dots(cell.dots())}</small>
+      <small>{wording.cell_dots(cell)}</small>
     }
     :letter(letter) => {
       <b>{letter.capital()}</b>
-      <small>{wording.dots(letter.cell().dots())}</small>
+      <small>{wording.letter_dots(letter)}</small>
     }
   }
 }

@@ -68,7 +68,7 @@ pub fn Trail.undo(edit self) -> Bool {
   true
 }
 
-// `!=` would also see whether a cell with no letter is covered, which makes no difference to play.
+// `!=` would also compare `unread_if_letter` for cells with no letter, where it means nothing.
 fn differ(one: Board, other: Board) -> Bool {
   one.slots != other.slots or one.readings() != other.readings()
 }

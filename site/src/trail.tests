@@ -39,7 +39,7 @@ test "clearing a board that was emptied by hand is no step, in practice either" 
 test "a name is a step until the switch shows every letter" {
   var trail = trail_in("hand", true)
   for slot, piece in [0, 3, 2] { trail.play(board => board.put(piece, slot)) }
-  trail.play(board => { _ = board.uncover_first() })
+  trail.play(board => { _ = board.name_first_unread() })
   var switched = copy trail
   expect trail.undo() and trail.board.read(0) is :unread(_) and trail.board.read(1) == :half
   for is_on in [false, true] { switched.set_practice(is_on) }

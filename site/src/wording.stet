@@ -1,17 +1,21 @@
 // How columns, cells and groups of answers are put into words.
-import ./braille { Column, Letter, Side }
+import ./braille { Cell, Column, Letter, Side }
 import ./marks { Marks }
 import ./progress { Hint }
 import ./puzzle { Group }
 
 // Dot numbers the way that braille teachers write them, as in "dots 1-2-5".
-pub fn dots(numbers: [Int]) -> Text {
+fn dots(numbers: [Int]) -> Text {
   match numbers {
     [] => "no dots"
     [only] => "dot {only}"
     else => "dots " + numbers.map(number => "{number}").join("-")
   }
 }
+
+pub fn cell_dots(cell: Cell) -> Text { dots(cell.dots()) }
+
+pub fn letter_dots(letter: Letter) -> Text { cell_dots(letter.cell()) }
 
 // A column by the positions of its dots, and then by their numbers on this side of a cell.
 pub fn column(half: Column, side: Side) -> Text {
@@ -28,7 +32,7 @@ pub fn heading(group: Group) -> Text {
 
 // A hint is given in braille, so reading it is practice too.
 pub fn hinted_cells(hint: Hint) -> Text {
-  hint.word.letters[..hint.shown].map(letter => dots(letter.cell().dots())).join(", then ")
+  hint.word.letters[..hint.shown].map(letter => letter_dots(letter)).join(", then ")
 }
 
 pub fn noun(group: Group) -> Text {
