@@ -1,7 +1,7 @@
 import random
 import test_tabs { BrowserTab, css, open_tab, wait }
 import ./helpers {
-  click_columns, crash_and_reopen, dots_drawn, found, is_glowing, made, open_in_practice,
+  bed, bend, click_columns, crash_and_reopen, dots_drawn, found, is_glowing, made, open_in_practice,
   press_keys, remark, type_letters,
 }
 
@@ -91,7 +91,7 @@ test "a cell that's named rightly on the chart shows its letter, which earns a m
 
 test "no mark goes to a letter that's missed, guessed or printed above" {
   tab = open_in_practice("hand")
-  click_columns(tab, [1, 4, 3, 2, 7, 8])
+  click_columns(tab, bed)
   expect found(tab).is_empty()
   type_letters(tab, "bid")
   expect found(tab) == ["BED"] and marks_drawn(tab) == "B"
@@ -140,7 +140,7 @@ test "a letter passes over a cell that isn't one, and earns nothing on an empty 
 
 test "letters that are shown by turning Practice off earn no marks" {
   tab = open_in_practice("hand")
-  click_columns(tab, [1, 4, 3, 2, 5, 6, 7, 8])
+  click_columns(tab, bend)
   for _ in 0..2 { tab.click("Practice") }
   type_letters(tab, "b")
   expect made(tab) == "BEND" and is_glowing(tab) and marks_drawn(tab) == ""
@@ -258,7 +258,7 @@ test "any quick run of presses on a letter does just what typing it once does" {
   for tab in [pressed, typed] {
     tab.resize(width, 1600)
     tab.click("Practice")
-    click_columns(tab, [1, 4, 3, 2, 5, 6, 7, 8])
+    click_columns(tab, bend)
     tab.click(css("h1"))  // This puts away the last column's tooltip.
   }
 

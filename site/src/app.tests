@@ -1,6 +1,7 @@
 import test_tabs { css, open_blank_tab, open_tab, role }
 import ./helpers {
-  click_columns, crash_and_reopen, found, is_glowing, made, open_in_practice, remark, type_letters,
+  bed, bend, click_columns, crash_and_reopen, found, is_glowing, made, open_in_practice, remark,
+  type_letters,
 }
 
 test "the page opens on HAND" with test_tabs {
@@ -42,7 +43,7 @@ test "Practice is off at first, covers every puzzle, and is remembered either wa
 
 test "a twin that's unread doesn't count until Practice is turned off" with test_tabs {
   tab = open_in_practice("hand")
-  click_columns(tab, [1, 4, 3, 2, 5, 6, 7, 8])
+  click_columns(tab, bend)
   expect made(tab) == "____" and remark(tab) == "Cell 1 has dots 1-2. Which letter is it?"
   expect tab.texts(css(".made small")) == ["dots 1-2", "dots 1-5", "dots 1-3-4-5", "dots 1-4-5"]
   expect tab.texts(css(".twins .count")) == ["0 of 4"] and not is_glowing(tab)
@@ -66,7 +67,7 @@ test "a word that was found before isn't highlighted while it's unread" with tes
 test "another tab follows the switch, and counts the word on its own board" with test_tabs {
   other = open_tab("/?word=hand")
   tab = open_in_practice("idea")
-  click_columns(other, [1, 4, 3, 2, 7, 8])
+  click_columns(other, bed)
   expect other.is_checked("Practice") and made(other) == "___"
   tab.click("Practice")
   expect not other.is_checked("Practice") and made(other) == "BED" and found(other) == ["BED"]

@@ -1,6 +1,8 @@
 import random
 import test_tabs { BrowserTab, css, open_tab }
-import ./helpers { click_columns, found, is_glowing, made, open_in_practice, remark, type_letters }
+import ./helpers {
+  bed, click_columns, found, is_glowing, made, open_in_practice, remark, type_letters,
+}
 
 with test_tabs
 
@@ -102,7 +104,7 @@ test "the hint key always answers, and with no twin left it changes only the sen
 
 test "a letter names the leftmost unread cell, and the word counts with the last, missed or not" {
   (tab, is_by_chart) = (open_in_practice("hand"), each(false, true))
-  click_columns(tab, [1, 4, 3, 2, 7, 8])
+  click_columns(tab, bed)
   write(tab, :b, is_by_chart)
   expect remark(tab) == "Right, cell 1 is B. Cell 2 has dots 1-5. Which letter is it?"
   write(tab, :i, is_by_chart)
@@ -116,7 +118,7 @@ test "a letter names the leftmost unread cell, and the word counts with the last
 
 test "a miss gives the guessed letter's dots only once no cell is unread" {
   tab = open_in_practice("hand")
-  click_columns(tab, [1, 4, 3, 2, 7, 8])
+  click_columns(tab, bed)
   type_letters(tab, "bd")
   expect remark(tab) == "Cell 2 is E, dots 1-5. Cell 3 has dots 1-4-5. Which letter is it?"
   type_letters(tab, "f")

@@ -1,26 +1,25 @@
 import test_tabs { css, open_tab }
-import ./helpers { click_pieces, dots_drawn, found, made, press_keys, remark, type_letters }
+import ./helpers {
+  bed, bend, click_columns, dots_drawn, found, made, press_keys, remark, type_letters,
+}
 
 with test_tabs
 
-// These are the pieces of HAND that spell each word.
-const bed = [0, 3, 2, 1, 6, 7]
-const bend = [0, 3, 2, 1, 4, 5, 6, 7]
-const hag = [0, 1, 2, 3, 5, 7]
+const hag = [1, 2, 3, 4, 6, 8]  // These are columns of HAND.
 
 test "each word is listed and counted under its own heading" {
   tab = open_tab("/")
   expect tab.texts(css(".tally h3")) == ["Twins", "3 letters", "Bonus words"]
   expect tab.texts(css(".count")) == ["0 of 4", "0 of 29", "0 of 10"]
-  click_pieces(tab, bed)
+  click_columns(tab, bed)
   expect remark(tab) == "Found BED! Build on it, or clear the board for another."
   expect tab.texts(css(".count")) == ["0 of 4", "1 of 29", "0 of 10"]
   tab.click("Clear")
-  click_pieces(tab, hag)
+  click_columns(tab, hag)
   expect remark(tab) == "HAG is a rare one. That’s a bonus!"
   tab.click("Clear")
   expect tab.is_visible("Use all 8 columns at once. One twin solves the puzzle.")
-  click_pieces(tab, bend)
+  click_columns(tab, bend)
   expect tab.is_visible("★ Solved! You used all 8 columns.")
   expect remark(tab) == "BEND uses every column of HAND. It’s a twin!"
   expect found(tab) == ["BEND", "BED", "HAG"]
@@ -31,10 +30,10 @@ test "each word is listed and counted under its own heading" {
 
 test "a word that's spelled twice counts once" {
   tab = open_tab("/")
-  click_pieces(tab, bed)
+  click_columns(tab, bed)
   tab.click("Erase")
   expect remark(tab) == "B-E so far. A word needs at least 3 letters."
-  click_pieces(tab, [6, 5])
+  click_columns(tab, [7, 6])
   expect remark(tab) == "You’ve already found BED."
   expect found(tab) == ["BED"]
 }
@@ -55,24 +54,24 @@ test "a word counts when taking columns away leaves it alone on the board" {
 
 test "the page says why the board doesn't count as a word" {
   tab = open_tab("/")
-  click_pieces(tab, [0, 1, 2, 3, 4, 5])
+  click_columns(tab, [1, 2, 3, 4, 5, 6])
   expect remark(tab) == "H-A-N isn’t in the word list."
-  click_pieces(tab, [6, 7])
+  click_columns(tab, [7, 8])
   expect remark(tab) == "That’s the word you started with. Pair its columns another way."
-  click_pieces(tab, [2])
+  click_columns(tab, [3])
   expect remark(tab) == "Cell 2 has half a letter. Choose its other half."
-  click_pieces(tab, [3])
+  click_columns(tab, [4])
   expect remark(tab) == "There’s a gap between your letters."
-  click_pieces(tab, [3, 2])
+  click_columns(tab, [4, 3])
   expect remark(tab) == "Cell 2 has dot 4, which isn’t a letter."
   expect found(tab).is_empty()
 }
 
 test "words found in two tabs are all there after a reload" {
   (first, second) = (open_tab("/"), open_tab("/"))
-  click_pieces(first, bed[..4])
-  click_pieces(second, hag)
-  click_pieces(first, bed[4..])
+  click_columns(first, bed[..4])
+  click_columns(second, hag)
+  click_columns(first, bed[4..])
   second.reload()
   expect found(first) == ["BED", "HAG"] and found(second) == ["BED", "HAG"]
 }
@@ -94,14 +93,14 @@ test "the game goes on if what was saved can't be read" {
   tab = open_tab("/")
   tab.store(:unsent, "half-a-braille-letter", "[oops")
   tab.reload()
-  click_pieces(tab, bed)
+  click_columns(tab, bed)
   expect found(tab) == ["BED"]
 }
 
 test "the game goes on if nothing can be saved" {
   tab = open_tab("/")
   tab.set_storage_full(true)
-  click_pieces(tab, bed)
+  click_columns(tab, bed)
   expect found(tab) == ["BED"]
 }
 

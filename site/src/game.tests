@@ -2,8 +2,8 @@ import json
 import random
 import test_tabs { BrowserTab, css, open_blank_tab, open_tab }
 import ./helpers {
-  click_columns, click_pieces, columns_placed, crash_and_reopen, found, is_glowing, made,
-  nothing_to_undo, open_in_practice, remark, press_keys, spelled, starting_word, type_letters,
+  bed, bend, click_columns, columns_placed, crash_and_reopen, found, is_glowing, made,
+  nothing_to_undo, open_in_practice, press_keys, remark, spelled, starting_word, type_letters,
 }
 import ./progress { Progress }
 
@@ -166,28 +166,29 @@ type Way = keys | chart | clicks | drag | swap | erase
 fn spell(tab: BrowserTab, start: Word, word: Word, way: Way) {
   var plan = Board(start)
   for letter in word.letters { plan.write(letter) }
-  pieces = plan.slots.filter_map(piece => piece).map(piece => Int(piece))
-  last = pieces.size - 1
+  columns = plan.slots.filter_map(piece => piece).map(piece => Int(piece) + 1)
+  last = columns.size - 1
   match way {
     :keys => type_letters(tab, word.text())
     :chart => for letter in word.letters { tab.click(css("#letter-{Int(letter)}")) }
-    :clicks => click_pieces(tab, pieces)
+    :clicks => click_columns(tab, columns)
     :drag => {
-      click_pieces(tab, pieces[..last])
-      tab.drag(css("#piece-{pieces[last]}"), css("#slot-{last}"))
+      click_columns(tab, columns[..last])
+      tab.drag(css("#piece-{columns[last] - 1}"), css("#slot-{last}"))
     }
     :swap => {
-      click_pieces(tab, pieces[..last - 1] + [pieces[last], pieces[last - 1]])
+      click_columns(tab, columns[..last - 1] + [columns[last], columns[last - 1]])
       tab.click("Swap the halves of cell {word.letters.size}")
     }
     :erase => {
       // A twin leaves no column to erase, so it's only clicked.
-      spare = List.filled_by(plan.slots.size, i => i).first_where(piece => not pieces.has(piece))
-      if spare is some(piece) {
-        tab.drag(css("#piece-{piece}"), css("#slot-{plan.slots.size - 1}"))
+      spare =
+        List.filled_by(plan.slots.size, i => i + 1).first_where(column => not columns.has(column))
+      if spare is some(column) {
+        tab.drag(css("#piece-{column - 1}"), css("#slot-{plan.slots.size - 1}"))
       }
 
-      click_pieces(tab, pieces)
+      click_columns(tab, columns)
       if spare is not none { tab.press("backspace") }
     }
   }
@@ -218,12 +219,12 @@ data Model { start: Word, slots: List<Int?>, unread: Set<Int> = Set(), is_on: Bo
 
 fn Model.letter_in(self, cell: Int) -> Letter? {
   columns = @start.columns()
-  (left, right) = (columns[try @slots[2 * cell]], columns[try @slots[2 * cell + 1]])
+  (left, right) = (columns[(try @slots[2 * cell]) - 1], columns[(try @slots[2 * cell + 1]) - 1])
   Letter.all.first_where(letter => letter.left == left and letter.right == right)
 }
 
-fn Model.place(edit self, piece: Int?, slot: Int) {
-  @slots[slot] = piece
+fn Model.place(edit self, column: Int?, slot: Int) {
+  @slots[slot] = column
   _ = @unread.swap_remove(slot / 2)
   if @is_on and @letter_in(slot / 2) is not none { @unread.add(slot / 2) }
 }
@@ -240,18 +241,24 @@ fn Model.printed(self) -> Text {
     .join("")
 }
 
-type Move = click(piece: Int) | drag(piece: Int, slot: Int) | swap(cell: Int) | name | clear | turn
+type Move =
+  | click(column: Int)
+  | drag(column: Int, slot: Int)
+  | swap(cell: Int)
+  | name
+  | clear
+  | turn
 
 fn Model.make(edit self, move: Move) {
   match move {
-    :click(piece) => if @slots.find_where(held => held == piece) is some(was) {
+    :click(column) => if @slots.find_where(held => held == column) is some(was) {
       @place(none, was)
     } else if @slots.find_where(held => held is none) is some(gap) {
-      @place(piece, gap)
+      @place(column, gap)
     }
-    :drag(piece, slot) => {
-      if @slots.find_where(held => held == piece) is some(was) { @place(copy @slots[slot], was) }
-      @place(piece, slot)
+    :drag(column, slot) => {
+      if @slots.find_where(held => held == column) is some(was) { @place(copy @slots[slot], was) }
+      @place(column, slot)
     }
     :swap(cell) => {
       left = copy @slots[2 * cell]
@@ -294,19 +301,19 @@ test "random practice and Undo show, ask for and count just what the tickets say
   var finds = Set<Text>()
 
   // It begins with BED unread, since random moves seldom spell a word.
-  var moves = [0, 3, 2, 1, 6, 7].map(piece => Move.click(piece))
-  click_pieces(tab, [0, 3, 2, 1, 6, 7])
+  var moves = bed.map(column => Move.click(column))
+  click_columns(tab, bed)
   var model = replay(start, moves)
   for _ in 0..60 {
-    (piece, slot) = (Int(rng.below(8)), Int(rng.below(8)))
+    (column, slot) = (1 + Int(rng.below(8)), Int(rng.below(8)))
     match rng.below(15) {
       0 | 1 => {
-        click_pieces(tab, [piece])
-        moves.push(:click(piece))
+        click_columns(tab, [column])
+        moves.push(:click(column))
       }
-      2 => if model.slots[slot] != piece {
-        tab.drag(css("#piece-{piece}"), css("#slot-{slot}"))
-        moves.push(:drag(piece, slot))
+      2 => if model.slots[slot] != column {
+        tab.drag(css("#piece-{column - 1}"), css("#slot-{slot}"))
+        moves.push(:drag(column, slot))
       }
       3 | 4 => if model.slots[slot] is not none {
         tab.click("Swap the halves of cell {slot / 2 + 1}")
@@ -325,7 +332,7 @@ test "random practice and Undo show, ask for and count just what the tickets say
         fewer = without_latest_step(start, moves)
         expect remark(tab).starts_with(if fewer is none { nothing_to_undo } else { "Undone. " })
         if fewer is some(kept) { moves = copy kept }
-        expect columns_placed(tab) == replay(start, moves).slots.map(held => (held else -1) + 1)
+        expect columns_placed(tab) == replay(start, moves).slots.map(held => held else 0)
       }
       else => if model.is_on {
         tab.press(Letter.all[rng.below(10)].name)
@@ -361,7 +368,7 @@ fn all_but_dots(tab: BrowserTab) -> Text {
 // This names no part of the page, so it covers one that's added later.
 test "apart from their dots, unread cells look and sound the same, whatever they spell" {
   tab = open_in_practice("hand")
-  click_columns(tab, [1, 4, 3, 2, 5, 6, 7, 8])
+  click_columns(tab, bend)
   type_letters(tab, "bend")
   var screens = Set<Text>()
 

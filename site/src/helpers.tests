@@ -5,9 +5,14 @@ pub fn spelled(text: Str) -> Word {
   Word.read(text) else panic("a test's word isn't all letters")
 }
 
-pub fn click_pieces(tab: BrowserTab, pieces: [Int]) {
-  for piece in pieces { tab.click(css("#piece-{piece}")) }
+// Columns are numbered from 1, as their labels are. Only the page's ids count from 0.
+pub fn click_columns(tab: BrowserTab, columns: [Int]) {
+  for column in columns { tab.click(css("#piece-{column - 1}")) }
 }
+
+// The columns of HAND that spell these words.
+pub const bed = [1, 4, 3, 2, 7, 8]
+pub const bend = [1, 4, 3, 2, 5, 6, 7, 8]
 
 // What's printed under the new cells.
 pub fn made(tab: BrowserTab) -> Text { tab.texts(css(".made b")).join("") }
@@ -49,11 +54,6 @@ pub fn open_in_practice(start: Str) -> BrowserTab {
   tab = open_tab("/?word={start}")
   tab.click("Practice")
   tab
-}
-
-// These are numbered from 1, as their labels are.
-pub fn click_columns(tab: BrowserTab, columns: [Int]) {
-  click_pieces(tab, columns.map(column => column - 1))
 }
 
 pub fn is_glowing(tab: BrowserTab) -> Bool {

@@ -1,7 +1,7 @@
 import test_tabs { BrowserTab, css, open_tab, wait }
 import ./helpers {
-  click_columns, click_pieces, columns_placed, found, made, nothing_to_undo, open_in_practice,
-  press_keys, remark, starting_word, tooltip, type_letters,
+  click_columns, columns_placed, found, made, nothing_to_undo, open_in_practice, press_keys, remark,
+  starting_word, tooltip, type_letters,
 }
 
 with test_tabs
@@ -71,7 +71,7 @@ test "Escape with another key held leaves the board alone" {
 
 test "Enter after typing clears the board, and doesn't press the last button used" {
   tab = open_tab("/")
-  click_pieces(tab, [0, 3])
+  click_columns(tab, [1, 4])
   type_letters(tab, "ed")
   tab.press("enter")
   expect made(tab) == "" and found(tab) == ["BED"]
@@ -145,7 +145,7 @@ test "a twin can be made with the arrows and Space alone" {
 
 test "each row of columns is one stop for Tab" {
   tab = open_tab("/")
-  click_pieces(tab, [2])
+  click_columns(tab, [3])
   tab.press("tab")
   expect tab.is_focused(css("#slot-0"))
   tab.press("shift+tab")

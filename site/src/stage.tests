@@ -1,14 +1,13 @@
 import test_tabs { BrowserTab, css, open_tab, role, wait }
 import ./helpers {
-  click_columns, click_pieces, found, made, open_in_practice, remark, press_keys, tooltip,
-  type_letters,
+  click_columns, found, made, open_in_practice, press_keys, remark, tooltip, type_letters,
 }
 
 with test_tabs
 
 test "columns pair up in the order that they're chosen" {
   tab = open_tab("/")
-  click_pieces(tab, [5, 3, 2, 1, 4])
+  click_columns(tab, [6, 4, 3, 2, 5])
   expect made(tab) == "BE½"
   expect tab.texts(css(".made small")) == ["dots 1-2", "dots 1-5"]
   tab.click("Clear")
@@ -17,17 +16,17 @@ test "columns pair up in the order that they're chosen" {
 
 test "a pair that isn't a letter shows its dots and a question mark" {
   tab = open_tab("/")
-  click_pieces(tab, [3, 2])
+  click_columns(tab, [4, 3])
   expect made(tab) == "?" and tab.texts(css(".made small")) == ["dot 4"]
 }
 
 test "a column that's chosen again goes back, from either row" {
   tab = open_tab("/")
-  click_pieces(tab, [2, 2])
+  click_columns(tab, [3, 3])
   expect made(tab) == ""
-  click_pieces(tab, [2, 1])
+  click_columns(tab, [3, 2])
   tab.click("Cell 1, left: top dot (dot 1)")
-  click_pieces(tab, [4])
+  click_columns(tab, [5])
   expect made(tab) == "O"
   expect [1, 2, 4].filter(piece => tab.attribute(css("#piece-{piece}"), "aria-pressed") == "true")
     == [1, 4]
@@ -66,7 +65,7 @@ fn described(positions: Str, numbers: Str) -> Text {
 test "each kind of column has its dot positions in its label and its tooltip, in both rows" {
   set_time_limit(120s)
   tab = open_tab("/?word=subtle")
-  click_pieces(tab, [1, 0, 3, 2, 5, 4, 7, 6, 9, 8, 11, 10])
+  click_columns(tab, [2, 1, 4, 3, 6, 5, 8, 7, 10, 9, 12, 11])
   tab.press("home")
   for piece, (positions, as_cut, moved) in subtle {
     (above, below) = (described(positions, as_cut), described(positions, moved))
@@ -84,7 +83,7 @@ test "each kind of column has its dot positions in its label and its tooltip, in
 test "each kind of column is drawn the same way up, wherever it is" {
   tab = open_tab("/?word=subtle")
   for state in ["waiting", "placed", "trace"] {
-    if state == "placed" { click_pieces(tab, [1, 0, 3, 2, 5, 4, 7, 6, 9, 8, 11, 10]) }
+    if state == "placed" { click_columns(tab, [2, 1, 4, 3, 6, 5, 8, 7, 10, 9, 12, 11]) }
     for piece, (positions, as_cut, moved) in subtle {
       side = if (piece % 2 == 0) == (state == "placed") { "right" } else { "left" }
       drawn = ".piece.{state}.tint-{piece / 2}.{side}"
@@ -116,7 +115,7 @@ test "the next gap is marked, and a screen reader is told of empty slots and of 
 test "a piece is drawn over its slot, with a thread from where it was cut" {
   tab = open_tab("/")
   tab.set_reduced_motion(true)
-  click_pieces(tab, [0, 1, 7])
+  click_columns(tab, [1, 2, 8])
   expect tab.attribute(css(".threads .tint-3"), "d") == "M 370 0 C 370 60 130 40 130 100"
   drawn = tab.bounding_box(css(".placed.tint-3"))
   expect [1, 2, 3].filter(slot => drawn.overlaps(tab.bounding_box(css("#slot-{slot}")))) == [2]
@@ -126,7 +125,7 @@ test "a piece is drawn over its slot, with a thread from where it was cut" {
 test "half a letter shows what each spare column would make of it" {
   tab = open_tab("/")
   expect tab.count(css(".preview")) == 0
-  click_pieces(tab, [1])
+  click_columns(tab, [2])
   expect [0, 1, 2, 3, 4, 5, 6, 7].map(piece => tab.texts(css("#piece-{piece} .preview")).join(""))
     == ["J", "", "I", "", "", "J", "I", "J"]
   tab.click("Column 7: top dot (dot 1), makes I")

@@ -1,6 +1,6 @@
 import test_tabs { css, open_tab }
 import ./helpers {
-  click_columns, columns_placed, found, is_glowing, made, nothing_to_undo, open_in_practice,
+  bed, click_columns, columns_placed, found, is_glowing, made, nothing_to_undo, open_in_practice,
   press_keys, remark, spelled, type_letters,
 }
 
@@ -139,7 +139,7 @@ test "Undo hides a named letter again, but neither takes back a mark nor a miss"
 
 test "in practice, cells come back unread or showing as they were" with test_tabs {
   tab = open_in_practice("hand")
-  click_columns(tab, [1, 4, 3, 2, 7, 8])
+  click_columns(tab, bed)
   type_letters(tab, "be")
   tab.press("escape")
   tab.click("Undo")
@@ -149,7 +149,7 @@ test "in practice, cells come back unread or showing as they were" with test_tab
 
 test "Undo leaves the switch alone, and counts a word that it has shown since" with test_tabs {
   (tab, is_on_again) = (open_in_practice("hand"), each(false, true))
-  click_columns(tab, [1, 4, 3, 2, 7, 8])
+  click_columns(tab, bed)
   tab.press("escape")
   tab.click("Practice")
   if is_on_again { tab.click("Practice") }
