@@ -1,8 +1,8 @@
 import random
 import test_tabs { BrowserTab, css, open_tab, wait }
 import ./helpers {
-  bed, bend, click_columns, crash_and_reopen, dots_drawn, found, is_glowing, made, open_in_practice,
-  press_keys, remark, type_letters,
+  bed, bend, click_columns, crash_and_reopen, dots_drawn, found, hold, is_glowing, made,
+  open_in_practice, open_with_progress, press_keys, remark, type_letters,
 }
 
 with test_tabs
@@ -147,13 +147,9 @@ test "letters that are shown by turning Practice off earn no marks" {
 }
 
 test "earlier progress is kept, and keys alone turn Practice on and earn a mark" {
-  tab = open_tab("/")
-  tab.store(
-    :unsent,
-    "half-a-braille-letter",
-    `{"records":{"hand":{"found":["goad"],"letters_hinted":{"bend":1}}},"last_played":"hand"}`,
+  tab = open_with_progress(
+    `{"records":{"hand":{"found":["goad"],"letters_hinted":{"bend":1}}},"last_played":"hand"}`
   )
-  tab.reload()
   for is_on in [false, true] {
     if is_on {
       press_keys(tab, "tab space right space right right right space b")
@@ -183,9 +179,7 @@ test "Enter that's held down on the chart names one cell" {
   tab = open_in_practice("hand")
   click_columns(tab, [1, 4, 3, 2])
   tab.focus("B, no marks")
-  tab.key_down("enter")
-  for _ in 0..3 { tab.key_repeat("enter") }
-  tab.key_up("enter")
+  hold(tab, "enter")
   expect made(tab) == "B_"
 }
 

@@ -1,7 +1,7 @@
-import test_tabs { css, open_blank_tab, open_tab, role }
+import test_tabs { css, open_tab, role }
 import ./helpers {
-  bed, bend, click_columns, crash_and_reopen, found, is_glowing, made, open_in_practice, remark,
-  type_letters,
+  bed, bend, click_columns, crash_and_reopen, found, is_glowing, made, open_in_practice,
+  open_with_touch, remark, type_letters,
 }
 
 test "the page opens on HAND" with test_tabs {
@@ -83,10 +83,7 @@ test "the switch works when nothing can be saved" with test_tabs {
 
 test "practice can be played by touch on a small phone, and its switch adds no row" with test_tabs {
   set_time_limit(120s)
-  tab = open_blank_tab()
-  tab.add_touch_screen()
-  tab.resize(each(340, 390, 490), 700)
-  tab.visit("/?word=cowboy")
+  tab = open_with_touch(address: "/?word=cowboy", width: each(340, 390, 490), height: 700)
   tab.tap("Practice")
   for piece in 0..12 { tab.tap(css("#piece-{piece}")) }
   tab.tap("C, no marks")
@@ -106,9 +103,7 @@ test "the Practice switch is level with the buttons beside it" with test_tabs {
 
 test "the board's four buttons show whole on a phone, and a twin adds no row" with test_tabs {
   set_time_limit(120s)
-  tab = open_blank_tab()
-  if each(false, true) { tab.add_touch_screen() }
-  tab.visit("/")
+  tab = if each(false, true) { open_with_touch(width: 1280) } else { open_tab("/") }
   type_letters(tab, "bend")
   for width in [340, 390, 450, 480, 500] {
     tab.resize(width, 800)

@@ -2,7 +2,8 @@ import json
 import test_tabs { BrowserTab, css, open_tab }
 import ./dictionary
 import ./helpers {
-  found, made, nothing_to_undo, press_keys, remark, spelled, starting_word, type_letters,
+  found, made, nothing_to_undo, open_with_progress, press_keys, remark, spelled, starting_word,
+  type_letters,
 }
 import ./progress { Progress }
 import ./puzzle { Puzzle }
@@ -79,12 +80,8 @@ test "a twin solves the puzzle and offers the next, and the shelf shows how far 
 }
 
 test "a find and its star stay on the shelf after the word has left the list" {
-  tab = open_tab("/")
-
   // Neither is listed, and DNAH has just the columns of HAND.
-  saved = `{"records":{"hand":{"found":["dnah"]},"idea":{"found":["dae"]}}}`
-  tab.store(:unsent, "half-a-braille-letter", saved)
-  tab.reload()
+  tab = open_with_progress(`{"records":{"hand":{"found":["dnah"]},"idea":{"found":["dae"]}}}`)
   type_letters(tab, "bed")
   expect tab.is_visible("Next puzzle") and tab.texts(css(".twins .count")) == ["0 of 4"]
   tab.click("Choose a word")
@@ -118,9 +115,7 @@ test "there's still a next puzzle once the whole shelf is solved" {
     played.add_found(start, Puzzle(start, list).words_in(:twins)[0])
   }
 
-  tab = open_tab("/")
-  tab.store(:unsent, "half-a-braille-letter", json.encode(played))
-  tab.reload()
+  tab = open_with_progress(json.encode(played))
   tab.click("Next puzzle")
   expect not starts.has(spelled(starting_word(tab)))
 }

@@ -1,6 +1,7 @@
 import test_tabs { css, open_tab }
 import ./helpers {
-  bed, bend, click_columns, dots_drawn, found, made, press_keys, remark, type_letters,
+  bed, bend, click_columns, dots_drawn, found, made, open_with_progress, press_keys, remark,
+  type_letters,
 }
 
 with test_tabs
@@ -77,22 +78,16 @@ test "words found in two tabs are all there after a reload" {
 }
 
 test "an earlier visit's save is read, and only its answers are counted" {
-  tab = open_tab("/")
-  tab.store(
-    :unsent,
-    "half-a-braille-letter",
-    `{"records":{"hand":{"found":["bed","bed","zoo","né",""],"letters_hinted":{"bend":99}}}}`,
+  tab = open_with_progress(
+    `{"records":{"hand":{"found":["bed","bed","zoo","né",""],"letters_hinted":{"bend":99}}}}`
   )
-  tab.reload()
   expect found(tab) == ["BED"] and tab.texts(css(".count")) == ["0 of 4", "1 of 29", "0 of 10"]
   expect tab.count(css(".hint .glyph")) == 4
   expect tab.is_visible("Use all 8 columns at once. One twin solves the puzzle.")
 }
 
 test "the game goes on if what was saved can't be read" {
-  tab = open_tab("/")
-  tab.store(:unsent, "half-a-braille-letter", "[oops")
-  tab.reload()
+  tab = open_with_progress("[oops")
   click_columns(tab, bed)
   expect found(tab) == ["BED"]
 }

@@ -1,11 +1,10 @@
-import json
 import random
 import test_tabs { BrowserTab, css, open_blank_tab, open_tab }
 import ./helpers {
   bed, bend, click_columns, columns_placed, crash_and_reopen, found, is_glowing, made,
-  nothing_to_undo, open_in_practice, press_keys, remark, spelled, starting_word, type_letters,
+  nothing_to_undo, open_in_practice, press_keys, progress_key, remark, saved_progress, spelled,
+  starting_word, type_letters,
 }
-import ./progress { Progress }
 
 with test_tabs
 
@@ -20,7 +19,7 @@ test "what an earlier version saved is carried over, and then outlasts a crash t
   tab = open_blank_tab()
   tab.store(
     :local,
-    "half-a-braille-letter",
+    progress_key,
     `{"records":{"hand":{"found":["bed"]},"idea":{"letters_hinted":{"ache":2}}},"last_played":"idea"}`,
   )
   tab.visit("/")
@@ -139,7 +138,7 @@ test "no button or key takes away a find, a hint or a star, in this puzzle or an
     open_hand_with_a_letter(tab, dialog)
     tab.click(button)
     press_keys(tab, "escape e backspace ? enter")
-    stored = json.decode<Progress>(tab.stored(:unsent, "half-a-braille-letter") else "")
+    stored = saved_progress(tab)
     for (start, twin, hinted) in earned {
       kept = stored.record_for(spelled(start))
       expect kept.found.has(twin) and kept.letters_hinted.has(hinted)
@@ -206,7 +205,7 @@ test "an answer under any heading is saved under its puzzle, whichever move fini
       word = playing.words_in(group)[0]
       spell(tab, playing.start, word, way)
       expect tab.texts(css(".found.current")) == [word.capitals()]
-      stored = json.decode<Progress>(tab.stored(:unsent, "half-a-braille-letter") else "")
+      stored = saved_progress(tab)
       expect Set.of(stored.record_for(playing.start).found)
         == Set.of(found(tab).map(shown => shown.lower_ascii()))
       tab.press("escape")

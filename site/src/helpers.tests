@@ -1,4 +1,6 @@
-import test_tabs { BrowserTab, css, open_tab, role }
+import json
+import test_tabs { BrowserTab, css, open_blank_tab, open_tab, role }
+import ./progress { Progress }
 import ./word { Word }
 
 pub fn spelled(text: Str) -> Word {
@@ -30,6 +32,13 @@ pub fn press_keys(tab: BrowserTab, keys: Str) {
   for key in keys.words() { tab.press(key) }
 }
 
+// A press that lasts long enough for the key to repeat.
+pub fn hold(tab: BrowserTab, key: Str) {
+  tab.key_down(key)
+  for _ in 0..3 { tab.key_repeat(key) }
+  tab.key_up(key)
+}
+
 pub fn tooltip(tab: BrowserTab) -> Text { tab.texts(role(:tooltip)).join("") }
 
 pub fn starting_word(tab: BrowserTab) -> Text { tab.texts(css(".start b")).join("") }
@@ -42,12 +51,36 @@ pub fn dots_drawn(tab: BrowserTab, glyph: Str) -> List<Int> {
   })
 }
 
+// This is spelled out, and not imported, so that the tests fail if the page's key is renamed.
+pub const progress_key = "half-a-braille-letter"
+
+pub fn saved_progress(tab: BrowserTab) -> Progress {
+  json.decode<Progress>(tab.stored(:unsent, progress_key) else "")
+}
+
+// Opens the page as if an earlier visit had saved this text as its progress.
+pub fn open_with_progress(text: Str) -> BrowserTab {
+  tab = open_tab("/")
+  tab.store(:unsent, progress_key, text)
+  tab.reload()
+  tab
+}
+
 // A browser that's killed can undo a minute of saves to :local, which here is all of them.
 pub fn crash_and_reopen(tab: BrowserTab) -> BrowserTab {
   for key in tab.stored_keys(:local) { tab.store(:local, key, none, is_heard: false) }
   address = tab.address()
   tab.close()
   open_tab(address)
+}
+
+// The screen is a phone's, unless it's given another size.
+pub fn open_with_touch(address: Str = "/", width: Int = 390, height: Int = 800) -> BrowserTab {
+  tab = open_blank_tab()
+  tab.add_touch_screen()
+  tab.resize(width, height)
+  tab.visit(address)
+  tab
 }
 
 pub fn open_in_practice(start: Str) -> BrowserTab {

@@ -1,7 +1,7 @@
 import test_tabs { BrowserTab, css, open_tab, wait }
 import ./helpers {
-  click_columns, columns_placed, found, made, nothing_to_undo, open_in_practice, press_keys, remark,
-  starting_word, tooltip, type_letters,
+  click_columns, columns_placed, found, hold, made, nothing_to_undo, open_in_practice, press_keys,
+  remark, starting_word, tooltip, type_letters,
 }
 
 with test_tabs
@@ -101,13 +101,6 @@ test "a letter that's held down is written once" {
   expect made(tab) == "DD"
 }
 
-// A press that lasts long enough for the key to repeat.
-fn hold(tab: BrowserTab, key: Str) {
-  tab.key_down(key)
-  for _ in 0..3 { tab.key_repeat(key) }
-  tab.key_up(key)
-}
-
 test "a long press of the hint key shows one letter, and not the whole twin" {
   tab = open_tab("/")
   hold(tab, "?")
@@ -130,14 +123,11 @@ test "a long press of a character does just what a brief one does" {
 test "a twin can be made with the arrows and Space alone" {
   tab = open_tab("/")
   tab.focus(css("#piece-0"))
-  for key in "space right right right space left space left space".words() { tab.press(key) }
+  press_keys(tab, "space right right right space left space left space")
   expect made(tab) == "BE"
-  for key in "end left left left space right space right enter right enter".words() {
-    tab.press(key)
-  }
-
+  press_keys(tab, "end left left left space right space right enter right enter")
   expect found(tab) == ["BEND"]
-  for key in "down right space".words() { tab.press(key) }
+  press_keys(tab, "down right space")
   expect made(tab) == "½END" and tab.is_focused(css("#slot-0"))
   tab.press("up")
   expect tab.is_focused(css("#piece-0"))

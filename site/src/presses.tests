@@ -1,6 +1,8 @@
 import random
-import test_tabs { BrowserTab, css, open_blank_tab, open_tab, wait }
-import ./helpers { columns_placed, found, made, press_keys, remark, tooltip, type_letters }
+import test_tabs { BrowserTab, css, open_tab, wait }
+import ./helpers {
+  columns_placed, found, made, open_with_touch, press_keys, remark, tooltip, type_letters,
+}
 
 with test_tabs
 
@@ -189,9 +191,7 @@ test "Escape gives up a drag even if typing has moved the focus" {
 }
 
 test "a finger can tap or drag, and a touch that's canceled moves nothing" {
-  tab = open_blank_tab()
-  tab.add_touch_screen()
-  tab.visit("/")
+  tab = open_with_touch(width: 1280)
   tab.tap(css("#piece-2"))
   tab.finger_down(css("#piece-1"), 20, 20)
   tab.finger_move(css("#slot-1"), 20, 20)
@@ -226,16 +226,8 @@ test "Ctrl+Z during a drag takes back the step before it, and the drop is a step
   expect made(tab) == "B"
 }
 
-fn open_on_phone() -> BrowserTab {
-  tab = open_blank_tab()
-  tab.add_touch_screen()
-  tab.resize(390, 800)
-  tab.visit("/")
-  tab
-}
-
 test "two taps that overlap are two steps, in the order that the fingers lift" {
-  tab = open_on_phone()
+  tab = open_with_touch()
   for (lifts, placed) in [([1, 2], [1, 4]), ([2, 1], [4, 1])] {
     tab.finger_down(css("#piece-0"), 20, 20)
     wait(60ms)
@@ -250,7 +242,7 @@ test "two taps that overlap are two steps, in the order that the fingers lift" {
 }
 
 test "a tap counts while a thumb rests on the screen, but not while a column is dragged" {
-  tab = open_on_phone()
+  tab = open_with_touch()
   tab.finger_down(css(".page"), 2, 2, finger: 2)
   tab.finger_down(css("#piece-0"), 20, 20)
   tab.finger_up()
@@ -309,7 +301,7 @@ fn Hands.escape(edit self) {
 test "whatever three fingers do, each press is one click, one drag or nothing" {
   set_time_limit(240s)
   var rng = random.new(each(0..4)), hands = Hands { boards: [List.filled(8, 0)] }
-  tab = open_on_phone()
+  tab = open_with_touch()
   for _ in 0..70 {
     (number, at, roll) = (1 + Int(rng.below(3)), Int(rng.below(8)), rng.below(20))
     finger = copy hands.fingers.get(number) else {
@@ -365,7 +357,7 @@ test "whatever three fingers do, each press is one click, one drag or nothing" {
 }
 
 test "one Escape gives up every press, and a finger can drag while a thumb rests" {
-  tab = open_on_phone()
+  tab = open_with_touch()
   type_letters(tab, "b")
   for finger, place in ["#slot-0", "#piece-2", "#piece-4"] {
     tab.finger_down(css(place), 20, 20, finger: finger + 1)
@@ -381,7 +373,7 @@ test "one Escape gives up every press, and a finger can drag while a thumb rests
 }
 
 test "with nothing focused, the Escape that gives up a press doesn't also clear the board" {
-  tab = open_on_phone()
+  tab = open_with_touch()
   tab.finger_down(css("#piece-0"), 20, 20)
   tab.finger_move(css("#slot-0"), 20, 20)
   tab.finger_up()
@@ -406,7 +398,7 @@ test "the right button moves no column, and leaving the window gives up a drag" 
 }
 
 test "two fingers on one column are two clicks, and two steps" {
-  tab = open_on_phone()
+  tab = open_with_touch()
   tab.finger_down(css("#piece-0"), 20, 20)
   tab.finger_down(css("#piece-0"), 20, 50, finger: 2)
   tab.finger_up()
