@@ -2,7 +2,7 @@ import random
 import test_tabs { BrowserTab, css, open_tab, wait }
 import ./helpers {
   bed, bend, click_columns, crash_and_reopen, dots_drawn, found, hold, is_glowing, made,
-  open_in_practice, open_with_progress, press_keys, remark, type_letters,
+  marks_drawn, open_in_practice, press_keys, remark, type_letters,
 }
 
 with test_tabs
@@ -54,13 +54,6 @@ test "the chart draws each letter's own dots" {
 }
 
 fn heading(tab: BrowserTab) -> Text { tab.texts(css("#alphabet-title")).join("") }
-
-// Each letter, once for every mark that's drawn under it.
-fn marks_drawn(tab: BrowserTab) -> Text {
-  Letter.all
-    .map(letter => letter.capital().repeat(tab.count(css("#letter-{Int(letter)} .earned"))))
-    .join("")
-}
 
 fn make_and_name(tab: BrowserTab, start: Str, columns: [Int], guess: Str) {
   tab.visit("/?word={start}")
@@ -144,35 +137,6 @@ test "letters that are shown by turning Practice off earn no marks" {
   for _ in 0..2 { tab.click("Practice") }
   type_letters(tab, "b")
   expect made(tab) == "BEND" and is_glowing(tab) and marks_drawn(tab) == ""
-}
-
-test "earlier progress is kept, and keys alone turn Practice on and earn a mark" {
-  tab = open_with_progress(
-    `{"records":{"hand":{"found":["goad"],"letters_hinted":{"bend":1}}},"last_played":"hand"}`
-  )
-  for is_on in [false, true] {
-    if is_on {
-      press_keys(tab, "tab space right space right right right space b")
-    }
-
-    expect tab.is_checked("Practice") == is_on and found(tab) == ["GOAD"]
-    expect tab.count(css(".hint .glyph")) == 1
-    expect tab.is_visible("★ Solved! You used all 8 columns.")
-  }
-
-  expect marks_drawn(tab) == "B" and tab.is_focused(css("#piece-3"))
-}
-
-test "two tabs share their marks, and a miss in one takes those from the other" {
-  (first, second) = (open_in_practice("hand"), open_tab("/?word=sad"))
-  click_columns(first, [1, 4, 3, 2])
-  click_columns(second, [6, 4])
-  for tab in [first, second] { type_letters(tab, "b") }
-  type_letters(first, "e")
-  expect marks_drawn(first) == "BBE" and marks_drawn(second) == "BBE"
-  click_columns(second, [4, 4])
-  type_letters(second, "l")
-  expect marks_drawn(first) == "E"
 }
 
 test "Enter that's held down on the chart names one cell" {

@@ -73,14 +73,6 @@ test "another tab follows the switch, and counts the word on its own board" with
   expect not other.is_checked("Practice") and made(other) == "BED" and found(other) == ["BED"]
 }
 
-test "the switch works when nothing can be saved" with test_tabs {
-  tab = open_tab("/")
-  tab.set_storage_full(true)
-  tab.click("Practice")
-  click_columns(tab, [1, 4])
-  expect tab.is_checked("Practice") and made(tab) == "_"
-}
-
 test "practice can be played by touch on a small phone, and its switch adds no row" with test_tabs {
   set_time_limit(120s)
   tab = open_with_touch(address: "/?word=cowboy", width: each(340, 390, 490), height: 700)

@@ -1,7 +1,8 @@
 import random
 import test_tabs { BrowserTab, css, open_tab }
 import ./helpers {
-  bed, click_columns, found, is_glowing, made, open_in_practice, progress_key, remark, type_letters,
+  bed, click_columns, found, is_glowing, made, open_in_practice, saved_progress_key, remark,
+  type_letters,
 }
 
 with test_tabs
@@ -90,10 +91,10 @@ test "the hint key always answers, and with no twin left it changes only the sen
   // These leave the board empty, with a letter refused, and full.
   for letters in ["", "z", start] {
     type_letters(tab, letters)
-    (said, shown, saved) = (remark(tab), tab.screen(), tab.stored(:unsent, progress_key))
+    (said, shown, saved) = (remark(tab), tab.screen(), tab.stored(:unsent, saved_progress_key))
     tab.press("?")
     expect tab.screen() == shown.replace(said, "You’ve found every twin.")
-    expect tab.stored(:unsent, progress_key) == saved and tab.count(css(".sorry")) == 0
+    expect tab.stored(:unsent, saved_progress_key) == saved and tab.count(css(".sorry")) == 0
   }
 
   // Like any other sentence, it ends the reminder that Z was left out.

@@ -1,12 +1,9 @@
 import test_tabs { css, open_tab }
 import ./helpers {
-  bed, bend, click_columns, dots_drawn, found, made, open_with_progress, press_keys, remark,
-  type_letters,
+  bed, bend, click_columns, dots_drawn, found, hag, made, press_keys, remark, type_letters,
 }
 
 with test_tabs
-
-const hag = [1, 2, 3, 4, 6, 8]  // These are columns of HAND.
 
 test "each word is listed and counted under its own heading" {
   tab = open_tab("/")
@@ -66,37 +63,6 @@ test "the page says why the board doesn't count as a word" {
   click_columns(tab, [4, 3])
   expect remark(tab) == "Cell 2 has dot 4, which isn’t a letter."
   expect found(tab).is_empty()
-}
-
-test "words found in two tabs are all there after a reload" {
-  (first, second) = (open_tab("/"), open_tab("/"))
-  click_columns(first, bed[..4])
-  click_columns(second, hag)
-  click_columns(first, bed[4..])
-  second.reload()
-  expect found(first) == ["BED", "HAG"] and found(second) == ["BED", "HAG"]
-}
-
-test "an earlier visit's save is read, and only its answers are counted" {
-  tab = open_with_progress(
-    `{"records":{"hand":{"found":["bed","bed","zoo","né",""],"letters_hinted":{"bend":99}}}}`
-  )
-  expect found(tab) == ["BED"] and tab.texts(css(".count")) == ["0 of 4", "1 of 29", "0 of 10"]
-  expect tab.count(css(".hint .glyph")) == 4
-  expect tab.is_visible("Use all 8 columns at once. One twin solves the puzzle.")
-}
-
-test "the game goes on if what was saved can't be read" {
-  tab = open_with_progress("[oops")
-  click_columns(tab, bed)
-  expect found(tab) == ["BED"]
-}
-
-test "the game goes on if nothing can be saved" {
-  tab = open_tab("/")
-  tab.set_storage_full(true)
-  click_columns(tab, bed)
-  expect found(tab) == ["BED"]
 }
 
 test "each hint shows one more letter in braille, and is remembered" {

@@ -1,5 +1,6 @@
 import json
 import test_tabs { BrowserTab, css, open_blank_tab, open_tab, role }
+import ./braille { Letter }
 import ./progress { Progress }
 import ./word { Word }
 
@@ -15,6 +16,7 @@ pub fn click_columns(tab: BrowserTab, columns: [Int]) {
 // The columns of HAND that spell these words.
 pub const bed = [1, 4, 3, 2, 7, 8]
 pub const bend = [1, 4, 3, 2, 5, 6, 7, 8]
+pub const hag = [1, 2, 3, 4, 6, 8]
 
 // What's printed under the new cells.
 pub fn made(tab: BrowserTab) -> Text { tab.texts(css(".made b")).join("") }
@@ -52,16 +54,16 @@ pub fn dots_drawn(tab: BrowserTab, glyph: Str) -> List<Int> {
 }
 
 // This is spelled out, and not imported, so that the tests fail if the page's key is renamed.
-pub const progress_key = "half-a-braille-letter"
+pub const saved_progress_key = "half-a-braille-letter"
 
 pub fn saved_progress(tab: BrowserTab) -> Progress {
-  json.decode<Progress>(tab.stored(:unsent, progress_key) else "")
+  json.decode<Progress>(tab.stored(:unsent, saved_progress_key) else "")
 }
 
 // Opens the page as if an earlier visit had saved this text as its progress.
 pub fn open_with_progress(text: Str) -> BrowserTab {
   tab = open_tab("/")
-  tab.store(:unsent, progress_key, text)
+  tab.store(:unsent, saved_progress_key, text)
   tab.reload()
   tab
 }
@@ -110,3 +112,10 @@ pub fn columns_placed(tab: BrowserTab) -> List<Int> {
 }
 
 pub const nothing_to_undo = "There’s nothing to undo."
+
+// Each letter, once for every mark that's drawn under it.
+pub fn marks_drawn(tab: BrowserTab) -> Text {
+  Letter.all
+    .map(letter => letter.capital().repeat(tab.count(css("#letter-{Int(letter)} .earned"))))
+    .join("")
+}
