@@ -119,3 +119,7 @@ pub fn marks_drawn(tab: BrowserTab) -> Text {
     .map(letter => letter.capital().repeat(tab.count(css("#letter-{Int(letter)} .earned"))))
     .join("")
 }
+
+pub fn enter_letter(tab: BrowserTab, letter: Letter, is_by_chart: Bool) {
+  if is_by_chart { tab.click(css("#letter-{Int(letter)}")) } else { tab.press(letter.name) }
+}

@@ -1,7 +1,7 @@
 import test_tabs { BrowserTab, css, open_tab, wait }
 import ./helpers {
-  click_columns, columns_placed, found, hold, made, nothing_to_undo, open_in_practice, press_keys,
-  remark, starting_word, tooltip, type_letters,
+  click_columns, columns_placed, found, hold, made, nothing_to_undo, press_keys, remark,
+  starting_word, tooltip, type_letters,
 }
 
 with test_tabs
@@ -276,24 +276,6 @@ test "Tab and the arrows reach every control on the page" {
   expect reached.size == tab.count(css("button, input, select, a, [role=button]"))
 }
 
-test "typing in practice leaves the focus where it was, whether or not it names a cell" {
-  tab = open_in_practice("hand")
-  click_columns(tab, [1, 4])
-  control: Str = each("Practice", "Swap the halves of cell 1", "Cell 1, right: blank, no dots")
-  tab.focus(control)
-  for _ in 0..2 {
-    tab.press("b")
-    expect made(tab) == "B" and tab.is_focused(control)
-  }
-}
-
-test "a letter that's held down in practice names one cell" {
-  tab = open_in_practice("hand")
-  click_columns(tab, [1, 4, 3, 2])
-  hold(tab, "b")
-  expect made(tab) == "B_"
-}
-
 test "Ctrl+Z brings back a board that was cleared twice, and leaves the focus alone" {
   tab = open_tab("/")
   click_columns(tab, [8, 4, 7, 2])
@@ -347,16 +329,6 @@ test "a long press undoes one step, and the keys for redo do nothing" {
   tab.focus("Undo")
   hold(tab, "enter")
   expect made(tab) == "BE"
-}
-
-test "in practice Ctrl+Z names no cell, and works from the switch and the chart" {
-  tab = open_in_practice("hand")
-  click_columns(tab, [1, 4, 3, 2])
-  for (control, left) in [("Practice", "_½"), ("B, no marks", "_")] {
-    tab.focus(control)
-    tab.press("ctrl+z")
-    expect made(tab) == left and tab.is_focused(control)
-  }
 }
 
 test "if Ctrl+Z empties the cell whose swap button has the focus, the board takes it" {

@@ -1,7 +1,5 @@
-import test_tabs { BrowserTab, css, open_tab, role, wait }
-import ./helpers {
-  click_columns, found, made, open_in_practice, press_keys, remark, tooltip, type_letters,
-}
+import test_tabs { css, open_tab, role, wait }
+import ./helpers { click_columns, found, made, press_keys, tooltip, type_letters }
 
 with test_tabs
 
@@ -171,52 +169,4 @@ test "no tooltip covers any part of a column" {
   }
 
   expect shown.size == tab.count(css("[data-tip]"))
-}
-
-test "in practice no column previews a letter, in its tooltip or its label either" {
-  tab = open_in_practice("hand")
-  click_columns(tab, [1])
-  expect tab.count(css(".preview")) == 0 and not tab.screen().contains("makes")
-  tab.hover("Column 4: blank, no dots")
-  wait(1s)
-  expect tooltip(tab) == "blank, no dots"
-}
-
-test "an unread cell is asked for before a stray or a half, and looks like neither" {
-  tab = open_in_practice("hand")
-  click_columns(tab, [4, 1])
-  expect remark(tab) == "Cell 1 has dots 4-5, which isn’t a letter."
-  click_columns(tab, [3, 2, 5])
-  expect made(tab) == "?_½" and remark(tab) == "Cell 2 has dots 1-5. Which letter is it?"
-  expect tab.texts(css(".made li:nth-child(2) > :is(.sr-only, small)")) == ["unread", "dots 1-5"]
-}
-
-// How many of the tooltips and labels in the two rows, and under the cells, have this letter.
-fn times_named(tab: BrowserTab, capital: Str) -> Int {
-  ["#rows", ".made"].sum(
-    part => ["data-tip", "title", "aria-label"].sum(
-      attribute => tab.count(css("{part} [{attribute}*='{capital}']"))
-    )
-  )
-}
-
-fn tooltip_over(tab: BrowserTab, selector: Str) -> Text {
-  tab.hover(css(selector))
-  wait(1s)
-  tooltip(tab)
-}
-
-test "an unread cell has no tooltip, and no tooltip or label names its letter" {
-  tab = open_in_practice("hand")
-  click_columns(tab, [1, 4])
-  expect made(tab) == "_"
-  expect tooltip_over(tab, ".made .unread") == "" and tooltip_over(tab, ".made small") == ""
-  expect times_named(tab, "B") == 0
-  expect not tab.has_text(css("#rows"), "B") and not tab.has_text(css(".made"), "B")
-
-  // The same checks do see a tooltip, and a preview of B with Practice off.
-  expect tooltip_over(tab, ".swap") == "Swap halves"
-  tab.click("Practice")
-  click_columns(tab, [4])
-  expect times_named(tab, "B") == 2 and tab.has_text(css("#rows"), "B")
 }

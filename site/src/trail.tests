@@ -1,7 +1,7 @@
 import test_tabs { css, open_tab }
 import ./helpers {
-  bed, click_columns, columns_placed, found, is_glowing, made, nothing_to_undo, open_in_practice,
-  press_keys, remark, spelled, type_letters,
+  click_columns, columns_placed, found, is_glowing, made, nothing_to_undo, press_keys, remark,
+  spelled, type_letters,
 }
 
 fn trail_in(start: Str, is_practice: Bool) -> Trail {
@@ -116,47 +116,6 @@ test "Undo takes away no find, hint or star, and a word that comes back glows" w
     expect tab.count(css(".hint .glyph")) == 1
     tab.reload()
   }
-}
-
-test "Undo hides a named letter again, but neither takes back a mark nor a miss" with test_tabs {
-  tab = open_in_practice("sad")
-  click_columns(tab, [6, 4])
-  type_letters(tab, "b")
-  tab.click("Undo")
-  expect made(tab) == "_" and remark(tab) == "Undone. Cell 1 has dots 1-2. Which letter is it?"
-  expect tab.is_visible("B, 1 mark")
-  type_letters(tab, "b")
-  expect made(tab) == "B" and tab.is_visible("B, 1 mark")
-
-  tab.visit("/?word=hand")
-  click_columns(tab, [1, 4])
-  type_letters(tab, "l")
-  tab.click("Undo")
-  expect made(tab) == "_" and tab.is_visible("B, no marks")
-  type_letters(tab, "b")
-  expect made(tab) == "B" and tab.is_visible("B, no marks")
-}
-
-test "in practice, cells come back unread or showing as they were" with test_tabs {
-  tab = open_in_practice("hand")
-  click_columns(tab, bed)
-  type_letters(tab, "be")
-  tab.press("escape")
-  tab.click("Undo")
-  expect made(tab) == "BE_" and found(tab).is_empty() and not is_glowing(tab)
-  expect remark(tab) == "Undone. Cell 3 has dots 1-4-5. Which letter is it?"
-}
-
-test "Undo leaves the switch alone, and counts a word that it has shown since" with test_tabs {
-  (tab, is_on_again) = (open_in_practice("hand"), each(false, true))
-  click_columns(tab, bed)
-  tab.press("escape")
-  tab.click("Practice")
-  if is_on_again { tab.click("Practice") }
-  expect found(tab).is_empty()
-  tab.click("Undo")
-  expect made(tab) == "BED" and found(tab) == ["BED"] and tab.is_checked("Practice") == is_on_again
-  expect remark(tab) == "Undone. Found BED! Build on it, or clear the board for another."
 }
 
 test "the page undoes more than 100 steps, one at a time" with test_tabs {

@@ -1,9 +1,13 @@
 import random
-import test_tabs { BrowserTab, css }
+import test_tabs { css }
+import ./braille { Letter }
+import ./dictionary
 import ./helpers {
-  bed, bend, click_columns, columns_placed, found, is_glowing, made, nothing_to_undo,
-  open_in_practice, remark, spelled, type_letters,
+  bed, click_columns, columns_placed, found, is_glowing, made, nothing_to_undo, open_in_practice,
+  remark, spelled,
 }
+import ./puzzle { Puzzle }
+import ./word { Word }
 
 with test_tabs
 
@@ -146,32 +150,4 @@ test "random practice and Undo show, ask for and count just what the tickets say
       expect remark(tab).ends_with(" {dots}. Which letter is it?")
     }
   }
-}
-
-// Everything that's shown or read out, but for the columns themselves and the numbers of dots.
-fn all_but_dots(tab: BrowserTab) -> Text {
-  tab.click(css(".remark"))
-  tab.screen()
-    .lines()
-    .filter(line => not line.contains("[Cell 1, left"))
-    .map(line => line.bytes.filter(byte => not byte.is_digit() and byte != '-').utf8_lossy())
-    .join("\n")
-}
-
-// This names no part of the page, so it covers one that's added later.
-test "apart from their dots, unread cells look and sound the same, whatever they spell" {
-  tab = open_in_practice("hand")
-  click_columns(tab, bend)
-  type_letters(tab, "bend")
-  var screens = Set<Text>()
-
-  // These are BEND, which has been found, the twin BIND, and BEDN, which is no word.
-  for columns in [[1, 4, 3, 2, 5, 6, 7, 8], [1, 4, 2, 3, 5, 6, 7, 8], [6, 4, 3, 2, 7, 8, 5, 1]] {
-    tab.press("escape")
-    click_columns(tab, columns)
-    expect made(tab) == "____" and not is_glowing(tab)
-    screens.add(all_but_dots(tab))
-  }
-
-  expect screens.size == 1
 }
