@@ -26,7 +26,7 @@ test "a missed letter earns nothing in that puzzle, until it's missed in another
   expect marks.count(:b) == 1
 }
 
-// The ticket's rule, worked out from the whole history each time.
+// README.md's rule for marks, worked out from the whole history each time.
 fn marks_by_history(history: [Naming], letter: Letter) -> Int {
   tries = history.filter(naming => naming.letter == letter)
   miss = tries.find_last_where(naming => naming.guess != letter)

@@ -11,7 +11,8 @@ import ./word { Word }
 
 with test_tabs
 
-// Practice in the ticket's words. It shares only the alphabet and the word list with the game.
+// README.md's rules for Practice. This shares only the alphabet and the word list with the game. A
+// slot holds its column's number, from 1.
 data Model { start: Word, slots: List<Int?>, unread: Set<Int> = Set(), is_on: Bool = true }
 
 fn Model.letter_in(self, cell: Int) -> Letter? {
@@ -24,6 +25,10 @@ fn Model.place(edit self, column: Int?, slot: Int) {
   @slots[slot] = column
   _ = @unread.swap_remove(slot / 2)
   if @is_on and @letter_in(slot / 2) is not none { @unread.add(slot / 2) }
+}
+
+fn Model.first_unread(self) -> Int? {
+  List.filled_by(@slots.size / 2, cell => Int(cell)).first_where(cell => @unread.has(cell))
 }
 
 // What's printed under each cell, with a space for an empty one.
@@ -62,9 +67,7 @@ fn Model.make(edit self, move: Move) {
       @place(copy @slots[2 * cell + 1], 2 * cell)
       @place(left, 2 * cell + 1)
     }
-    :name => if @printed().replace("½", "h").find('_') is some(cell) {
-      _ = @unread.swap_remove(cell)
-    }
+    :name => if @first_unread() is some(cell) { _ = @unread.swap_remove(cell) }
     :clear => for slot in 0..@slots.size { @place(none, slot) }
     :turn => {
       @is_on = not @is_on
@@ -90,7 +93,7 @@ fn without_latest_step(start: Word, moves: [Move]) -> List<Move>? {
   none
 }
 
-test "random practice and Undo show, ask for and count just what the tickets say" {
+test "random practice and Undo show, ask for and count just what the model does" {
   set_time_limit(360s)
   var rng = random.new(each(0..3))
   (tab, start) = (open_in_practice("hand"), spelled("hand"))
@@ -143,7 +146,7 @@ test "random practice and Undo show, ask for and count just what the tickets say
     if is_answer { finds.add(printed.trim()) }
     expect made(tab) == printed.replace(" ", "") and Set.of(found(tab)) == finds
     expect is_glowing(tab) == is_answer
-    if printed.replace("½", "h").find('_') is some(cell) {
+    if model.first_unread() is some(cell) {
       asked = model.letter_in(cell) else panic("an unread cell isn't a letter")
       dots = asked.cell().dots().map(dot => "{dot}").join("-")
       expect remark(tab).contains("Cell {cell + 1} has dot")

@@ -260,7 +260,7 @@ test "a tap counts while a thumb rests on the screen, but not while a column is 
 // A finger that's down. It has no column if it's resting, or if its press has come to nothing.
 data Finger { place: Text, column: Int?, is_dragging: Bool = false, over_slot: Int? = none }
 
-// The rules for fingers, in the ticket's words. `boards` has the columns in the slots after each
+// README.md's rules for fingers. `boards` has the columns in the slots after each
 // step, with 0 for none.
 data Hands { fingers: Map<Int, Finger> = Map(), boards: List<List<Int>> }
 
