@@ -1,10 +1,23 @@
 import test_tabs { css, open_tab }
-import ./helpers { open_with_touch, type_letters }
+import ./helpers { click_columns, made, open_with_touch, remark, starting_word, type_letters }
 
 test "the page opens on HAND" with test_tabs {
   tab = open_tab("/")
   expect tab.texts(css(".start b")) == ["H", "A", "N", "D"]
   expect tab.texts(css(".start small")) == ["dots 1-2-5", "dot 1", "dots 1-3-4-5", "dots 1-4-5"]
+}
+
+test "README.md's first puzzle plays as shown" with test_tabs {
+  tab = open_tab("/")
+  click_columns(tab, [1, 4])
+  expect made(tab) == "B"
+  click_columns(tab, [3, 2, 7, 8])
+  expect remark(tab) == "Found BED! Build on it, or clear the board for another."
+  tab.press("backspace")
+  if each(false, true) { type_letters(tab, "nd") } else { click_columns(tab, [5, 6, 7, 8]) }
+  expect remark(tab) == "BEND uses every column of HAND. It’s a twin!"
+  tab.click("Next puzzle")
+  expect starting_word(tab) == "IDEA"
 }
 
 test "the longest puzzle and both dialogs fit a small phone" with test_tabs {
